@@ -1,0 +1,15 @@
+# Notes
+
+## Open questions
+- **Is the same identity at two destinations one request or two?** It's two. User 7 and order 7 are different things, and merging them would hand one of them the other's answer. So a reply names its destination as well as its identity.
+- **Does a conflict count as unanswered?** No. It's reported and isn't asked again, since a third reply can't take back the two that disagree.
+- **What do the smaller plan's outcomes line up with?** With the unanswered requests, repeats included, in their original order. For outcomes over the whole list, the replies of every round go to the first plan.
+
+## Rules that must always hold
+1. Each distinct request is in exactly one batch, for its own destination, or else it's reported as too large. Nothing else is sent.
+2. No batch is empty, or has more requests or a larger size than its destination accepts.
+3. I get one outcome for each request that I passed in, in its position, and never another request's answer.
+4. The order in which replies arrive doesn't change the outcomes.
+5. If replies to a request disagree, I'm told of a conflict, and neither is passed off as the answer.
+6. A reply to something that wasn't sent is listed as unexpected, and changes no outcome.
+7. The smaller plan asks for all that went unanswered, and for nothing else.
