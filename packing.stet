@@ -18,6 +18,10 @@ pub data Batch<Request: Owned, Destination: Owned, Id: Owned> {
   items: List<Item<Request, Id>>,
 }
 
+pub fn Batch.requests<Request: Owned + Copy, Destination: Owned, Id: Owned>(self) -> List<Request> {
+  @items.map(item => item.request)
+}
+
 // Whether a request of this size can be sent at all, if only in a batch by itself.
 pub fn Limits.admits(self, size: Amount) -> Bool { size <= @max_size }
 

@@ -1,0 +1,65 @@
+import batch_out { Address, Limits, Plan }
+import ./helpers { Lookup, Service, calls, order, plan_of, user }
+
+test "no requests make no calls" {
+  plan = plan_of([])
+  expect plan.batches().is_empty() and plan.too_large().is_empty()
+}
+
+test "repeats are sent once, and each destination has its own batches and limits" {
+  plan = plan_of([order(5), user(3), user(1), order(4), user(3), order(6), user(2), order(5)])
+  expect calls(plan) == [(:orders, [5, 4, 6]), (:users, [3, 1]), (:users, [2])]
+}
+
+test "the same id at two destinations is two requests" {
+  expect calls(plan_of([user(7), order(7)])) == [(:users, [7]), (:orders, [7])]
+}
+
+test "the first of a request's repeats is the one that's measured and sent" {
+  first = Lookup { ..user(1), note: "first" }
+  plan = plan_of([first, Lookup { ..user(1, size: 99), note: "second" }])
+  expect plan.batches().map(batch => batch.requests()) == [[first]]
+  expect plan.too_large().is_empty()
+}
+
+test "a request that's too large for its own destination is reported once, and isn't sent" {
+  plan = plan_of([user(1, size: 11), order(1, size: 11), user(1, size: 11), user(2, size: 10)])
+  expect plan.too_large() == [Address { destination: :users, id: 1 }]
+  expect calls(plan) == [(:users, [2]), (:orders, [1])]
+}
+
+test "sizes and limits aren't asked for twice" {
+  var measured = List<Int>(), asked = List<Service>()
+  _ = Plan(
+    [user(1), user(2), user(1), order(3), order(3)],
+    identity: lookup => lookup.id,
+    destination: lookup => lookup.service,
+    size: lookup => {
+      measured.push(lookup.id)
+      lookup.size
+    },
+    limits: service => {
+      asked.push(service)
+      Limits {}
+    },
+  )
+
+  expect measured == [1, 2, 3] and asked == [:users, :orders]
+}
+
+data UnknownHost { name: Text }
+
+fn plan_pages(pages: [Text]) -> Plan<Text, Text, Text> {
+  Plan(
+    pages,
+    identity: page => page,
+    destination: page => page.cut('/').0,
+    size: page => page.size,
+    limits: host => if host == "wiki" { Limits {} } else { fail UnknownHost { name: host } },
+  )
+}
+
+test "a failure in one of the caller's functions is passed back" {
+  expect plan_pages(["wiki/a", "wiki/b"]).batches().size == 1
+  expect plan_pages(["wiki/a", "blog/b"]) fails UnknownHost { name: "blog" }
+}
