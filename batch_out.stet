@@ -3,6 +3,8 @@
 
 pub module
 
+part proofs/lemmas
+
 import ./packing
 
 pub type Count = packing.Count
@@ -28,6 +30,11 @@ pub type Plan<Request: Owned + Copy, Destination: Owned + Copy + Key, Id: Owned 
   pub readonly addresses: List<Address<Destination, Id>>,
   queues: Map<Destination, Queue<Request, Id>>,
 }
+  // The queues hold every request, and nothing else.
+  claim every address in @addresses { has_entry(@queues, address) }
+  claim every destination, queue in @queues {
+    every id, _ in queue.entries { @addresses.has(Address { destination, id }) }
+  }
 
 // Plans the calls for a list of requests. Of those with the same identity and destination, the
 // first is sent, and stands for the rest.
@@ -40,6 +47,23 @@ pub fn Plan.new<Request: Owned + Copy, Destination: Owned + Copy + Key, Id: Owne
   size: fn(Request) -> Amount fails E,
   limits: fn(Destination) -> Limits fails E,
 ) -> Plan<Request, Destination, Id> fails E {
+  claim if succeeds {
+    result.addresses.size == requests.size and every at, request in requests {
+      result.addresses[at] == Address { destination: destination(request), id: identity(request) }
+    }
+  }
+
+  claim if succeeds {
+    every name, queue in result.queues {
+      queue.limits == limits(name) and every id, entry in queue.entries {
+        entry.size == size(entry.request)
+          and destination(entry.request) == name
+          and identity(entry.request) == id
+          and any request in requests { identical(request, entry.request) }
+      }
+    }
+  }
+
   var addresses = List<Address<Destination, Id>>(), queues = Map<Destination, Queue<Request, Id>>()
   for request in requests {
     address = Address { destination: destination(request), id: identity(request) }
@@ -57,9 +81,31 @@ pub fn Plan.new<Request: Owned + Copy, Destination: Owned + Copy + Key, Id: Owne
 
 // The calls to make. Destinations, and the requests for each, are in order of first appearance.
 pub fn Plan.batches(self) -> List<Batch<Request, Destination, Id>> {
+  claim every batch in result {
+    @queues.get(batch.destination) is some(queue) and batch.obeys(queue.limits)
+  }
+
+  // Each item is the request that was planned, with the size that was measured.
+  claim every batch in result {
+    every item in batch.items {
+      @queues[batch.destination].entries.get(item.id) is some(entry)
+        and identical(item.request, entry.request)
+        and item.size == entry.size
+    }
+  }
+
+  claim every address: Address<Destination, Id> {
+    times_sent(result, address) == if @is_due(address) { 1 } else { 0 }
+  }
+
   var batches = List<Batch<Request, Destination, Id>>()
   for destination, queue in @queues {
-    batches.append(packing.pack(destination, queue.items(), queue.limits))
+    invariant every address: Address<Destination, Id> {
+      times_sent(batches, address)
+        == if @is_due(address) and not _rest.has(address.destination) { 1 } else { 0 }
+    }
+
+    batches.append(queue.batches(destination))
   }
 
   batches
@@ -67,16 +113,70 @@ pub fn Plan.batches(self) -> List<Batch<Request, Destination, Id>> {
 
 // The distinct requests that are in no batch, because each is over its destination's size limit.
 pub fn Plan.too_large(self) -> List<Address<Destination, Id>> {
-  var found = List<Address<Destination, Id>>()
-  for destination, queue in @queues {
-    for id, entry in queue.entries {
-      if not queue.limits.admits(entry.size) { found.push(Address { destination, id }) }
-    }
+  claim every address: Address<Destination, Id> {
+    result.count_of(address) == if @addresses.has(address) and not @is_due(address) { 1 } else { 0 }
   }
 
-  found
+  Set.of(@addresses.filter(address => not @sends(address))).into_list()
 }
 
-fn Queue.items<Request: Owned + Copy, Id: Owned + Copy + Key>(self) -> List<Item<Request, Id>> {
-  @entries.map((id, entry) => Item { id, request: entry.request, size: entry.size })
+fn Queue.batches<Request: Owned + Copy, Id: Owned + Copy + Key, Destination: Owned + Copy + Key>(
+  self,
+  destination: Destination,
+) -> List<Batch<Request, Destination, Id>> {
+  claim every address: Address<Destination, Id> {
+    times_sent(result, address)
+      == if address.destination == destination and @is_due(address.id) { 1 } else { 0 }
+  }
+
+  items = @entries.map((id, entry) => Item { id, request: entry.request, size: entry.size })
+  batches = packing.pack(destination, items, @limits)
+  prove every id: Id {
+    items.count(item => item.id == id and item.size <= @limits.max_size)
+      == if @is_due(id) { 1 } else { 0 }
+  }
+
+  prove every id: Id {
+    batches.flat_map(batch => batch.items).count(item => item.id == id)
+      == if @is_due(id) { 1 } else { 0 }
+  }
+
+  proof times_sent_to_one(batches, destination)
+  batches
+}
+
+fn Plan.sends(self, address: Address<Destination, Id>) -> Bool {
+  claim result == @is_due(address)
+
+  queue = @queues.get(address.destination) else return false
+  queue.entries.get(address.id) is some(entry) and queue.limits.admits(entry.size)
+}
+
+// The claims above are written in terms of these definitions, which are never compiled.
+
+// Whether this is one of the plan's requests, and is within its destination's size limit.
+pub spec fn Plan.is_due(self, address: Address<Destination, Id>) -> Bool {
+  @queues.get(address.destination) is some(queue) and queue.is_due(address.id)
+}
+
+spec fn Queue.is_due(self, id: Id) -> Bool {
+  @entries.get(id) is some(entry) and entry.size <= @limits.max_size
+}
+
+spec fn has_entry<Request: Owned, Destination: Owned + Key, Id: Owned + Key>(
+  queues: Map<Destination, Queue<Request, Id>>,
+  address: Address<Destination, Id>,
+) -> Bool {
+  queues.get(address.destination) is some(queue) and queue.entries.has(address.id)
+}
+
+pub spec fn times_sent<Request: Owned, Destination: Owned + Key, Id: Owned + Key>(
+  batches: [Batch<Request, Destination, Id>],
+  address: Address<Destination, Id>,
+) -> Int {
+  batches.sum(batch => if batch.destination == address.destination {
+    batch.items.count(item => item.id == address.id)
+  } else {
+    0
+  })
 }
