@@ -3,7 +3,7 @@
 
 pub module
 
-part proofs/lemmas
+part reassembly, proofs/lemmas
 
 import ./packing
 

@@ -1,4 +1,4 @@
-import batch_out { Address, Amount, Limits, Plan }
+import batch_out { Amount, Limits, Plan, Reply }
 
 pub type Service = users | orders
 
@@ -26,4 +26,8 @@ pub fn plan_of(lookups: [Lookup]) -> Plan<Lookup, Service, Int> {
 // Each batch as its destination and its ids.
 pub fn calls(plan: Plan<Lookup, Service, Int>) -> List<(Service, List<Int>)> {
   plan.batches().map(batch => (batch.destination, batch.items.map(item => item.id)))
+}
+
+pub fn reply(to: Lookup, value: Str) -> Reply<Service, Int, Text> {
+  Reply { destination: to.service, id: to.id, value }
 }

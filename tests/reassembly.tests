@@ -1,0 +1,48 @@
+import batch_out { Reply }
+import ./helpers { Service, order, plan_of, reply, user }
+
+test "each repeat gets the answer in its own position" {
+  plan = plan_of([user(1), user(2), user(1), user(3)])
+  report = plan.reassemble([reply(user(3), "Cy"), reply(user(1), "Ann")])
+  expect report.outcomes == [:answered("Ann"), :unanswered, :answered("Ann"), :answered("Cy")]
+  expect report.unexpected.is_empty() and report.conflicting.is_empty()
+}
+
+test "the same id at two destinations gets two answers" {
+  report = plan_of([user(7), order(7)]).reassemble([reply(order(7), "tea"), reply(user(7), "Ann")])
+  expect report.outcomes == [:answered("Ann"), :answered("tea")]
+}
+
+test "a reply that's delivered twice isn't a conflict" {
+  report = plan_of([user(1)]).reassemble([reply(user(1), "Ann"), reply(user(1), "Ann")])
+  expect report.outcomes == [:answered("Ann")]
+  expect report.unexpected.is_empty() and report.conflicting.is_empty()
+}
+
+test "one reply that disagrees makes a conflict, wherever it comes" {
+  var replies = List.filled(3, reply(user(1), "Ann"))
+  replies[each(0..3)].value = "Anne"
+  report = plan_of([user(1), user(2), user(1)]).reassemble(replies + [reply(user(2), "Bo")])
+  expect report.outcomes == [:conflict, :answered("Bo"), :conflict]
+  expect report.conflicting == replies
+}
+
+test "a reply with an unknown id or from the wrong destination is unexpected" {
+  strays = [reply(user(9), "Zed"), reply(order(1), "tea"), reply(user(9), "Zoe")]
+  report = plan_of([user(1)]).reassemble(strays)
+  expect report.outcomes == [:unanswered]
+  expect report.unexpected == strays and report.conflicting.is_empty()
+}
+
+test "a request that's too large stays so, even if something answers it" {
+  report = plan_of([user(1, size: 11), user(1)]).reassemble([reply(user(1), "Ann")])
+  expect report.outcomes == [:too_large, :too_large]
+  expect report.unexpected == [reply(user(1), "Ann")]
+}
+
+test "a value that doesn't equal itself is an answer if it comes once" {
+  plan = plan_of([user(1)])
+  not_a_number = Reply { destination: Service.users, id: 1, value: 0.0 / 0.0 }
+  expect plan.reassemble([not_a_number]).outcomes[0] is :answered(_)
+  expect plan.reassemble([not_a_number, not_a_number]).outcomes[0] is :conflict
+}
