@@ -40,7 +40,7 @@ pub type Plan<Request: Owned + Copy, Destination: Owned + Copy + Key, Id: Owned 
 // first is sent, and stands for the rest.
 //
 // `size` is called once for each distinct request, and `limits` once for each destination.
-pub fn Plan.new<Request: Owned + Copy, Destination: Owned + Copy + Key, Id: Owned + Copy + Key, E>(
+pub fn Plan.new<Request, Destination, Id, E>(
   requests: [Request],
   identity: fn(Request) -> Id fails E,
   destination: fn(Request) -> Destination fails E,
@@ -120,7 +120,7 @@ pub fn Plan.too_large(self) -> List<Address<Destination, Id>> {
   Set.of(@addresses.filter(address => not @sends(address))).into_list()
 }
 
-fn Queue.batches<Request: Owned + Copy, Id: Owned + Copy + Key, Destination: Owned + Copy + Key>(
+fn Queue.batches<Request: Copy, Id: Copy, Destination: Owned + Copy + Key>(
   self,
   destination: Destination,
 ) -> List<Batch<Request, Destination, Id>> {

@@ -18,7 +18,7 @@ pub data Batch<Request: Owned, Destination: Owned, Id: Owned> {
   items: List<Item<Request, Id>>,
 }
 
-pub fn Batch.requests<Request: Owned + Copy, Destination: Owned, Id: Owned>(self) -> List<Request> {
+pub fn Batch.requests<Request: Copy, Destination, Id>(self) -> List<Request> {
   @items.map(item => item.request)
 }
 

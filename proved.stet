@@ -1,6 +1,6 @@
 // This file is only here for its proofs. A generic function is proved for the types and closures
 // that the package gives it, so these calls supply some.
-import ./batch_out { Amount, Limits, Plan }
+import ./batch_out { Amount, Limits, Plan, Reply }
 
 pub data Lookup { service: Text, id: Int, size: Amount, note: Text }
 
@@ -12,4 +12,15 @@ pub fn plan_of(lookups: [Lookup], limits: Map<Text, Limits>) -> Plan<Lookup, Tex
     size: lookup => lookup.size,
     limits: service => limits.get(service) else Limits {},
   )
+}
+
+// However the replies are shuffled, each request has the same outcome.
+pub proof fn order_of_replies_is_ignored(
+  plan: Plan<Lookup, Text, Int>,
+  replies: [Reply<Text, Int, Text>],
+  shuffled: [Reply<Text, Int, Text>],
+) {
+  require is_permutation(replies, shuffled)
+
+  claim plan.reassemble(replies).outcomes == plan.reassemble(shuffled).outcomes
 }

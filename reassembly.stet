@@ -23,10 +23,25 @@ pub data Report<Destination: Owned, Id: Owned, Value: Owned> {
 }
 
 // Matches replies to requests. They may come in any order, and some may be missing or repeated.
-pub fn Plan.reassemble<Request: Owned + Copy, Destination: Owned + Copy + Key, Id: Owned + Copy + Key, Value: Owned + Copy + Equal>(
+pub fn Plan.reassemble<Request, Destination, Id, Value: Owned + Copy + Equal>(
   self,
   replies: [Reply<Destination, Id, Value>],
 ) -> Report<Destination, Id, Value> {
+  claim result.outcomes.size == @addresses.size
+  claim every at, address in @addresses {
+    if @is_due(address) {
+      follows_from(result.outcomes[at], replies, address)
+    } else {
+      result.outcomes[at] is :too_large
+    }
+  }
+
+  claim identical(result.unexpected, replies.filter(reply => not @is_due(reply.address())))
+  claim identical(
+    result.conflicting,
+    replies.filter(reply => @is_due(reply.address()) and disagree(replies, reply.address())),
+  )
+
   heard = tally(replies)
   outcomes: List<Outcome<Value>> = @addresses.map(address => if @sends(address) {
     heard.get(address) else :unanswered
@@ -38,14 +53,14 @@ pub fn Plan.reassemble<Request: Owned + Copy, Destination: Owned + Copy + Key, I
     outcomes,
     unexpected: replies.filter(reply => not @sends(reply.address())),
     conflicting: replies.filter(
-      reply => @sends(reply.address()) and heard[reply.address()] is :conflict
+      reply => @sends(reply.address()) and heard.get(reply.address()) is some(:conflict)
     ),
   }
 }
 
-pub fn Reply.address<Destination: Owned + Copy, Id: Owned + Copy, Value: Owned>(
-  self,
-) -> Address<Destination, Id> {
+pub fn Reply.address<Destination: Copy, Id: Copy, Value>(self) -> Address<Destination, Id> {
+  claim identical(result.destination, @destination) and identical(result.id, @id)
+
   Address { destination: @destination, id: @id }
 }
 
@@ -53,15 +68,58 @@ pub fn Reply.address<Destination: Owned + Copy, Id: Owned + Copy, Value: Owned>(
 fn tally<Destination: Owned + Copy + Key, Id: Owned + Copy + Key, Value: Owned + Copy + Equal>(
   replies: [Reply<Destination, Id, Value>],
 ) -> Map<Address<Destination, Id>, Outcome<Value>> {
+  claim every address: Address<Destination, Id> {
+    follows_from(result.get(address) else :unanswered, replies, address)
+  }
+
   var heard = Map<Address<Destination, Id>, Outcome<Value>>()
-  for reply in replies {
-    address = reply.address()
-    match heard.get(address) {
-      none => heard[address] = :answered(reply.value)
-      some(:answered(value)) if value != reply.value => heard[address] = :conflict
-      else => {}
+  for at, reply in replies {
+    invariant every other: Address<Destination, Id> {
+      follows_from(heard.get(other) else :unanswered, replies[..at], other)
+    }
+
+    edit outcome = heard.get_or_insert(reply.address(), :unanswered)
+    match outcome {
+      :unanswered => outcome = :answered(reply.value)
+      :answered(value) => if value != reply.value { outcome = :conflict }
+      :conflict | :too_large => {}
     }
   }
 
   heard
+}
+
+// The claims above are written in terms of these definitions, which are never compiled.
+
+// Whether this is the right outcome for a request that was sent.
+pub spec fn follows_from<Destination: Owned + Key, Id: Owned + Key, Value: Owned + Equal>(
+  outcome: Outcome<Value>,
+  replies: [Reply<Destination, Id, Value>],
+  address: Address<Destination, Id>,
+) -> Bool {
+  match outcome {
+    :answered(value) => not disagree(replies, address)
+      and any reply in replies { reply.is_for(address) and identical(reply.value, value) }
+    :conflict => disagree(replies, address)
+    :unanswered => every reply in replies { not reply.is_for(address) }
+    :too_large => false
+  }
+}
+
+pub spec fn disagree<Destination: Owned + Key, Id: Owned + Key, Value: Owned + Equal>(
+  replies: [Reply<Destination, Id, Value>],
+  address: Address<Destination, Id>,
+) -> Bool {
+  any one in replies {
+    any other in replies {
+      one.is_for(address) and other.is_for(address) and one.value != other.value
+    }
+  }
+}
+
+pub spec fn Reply.is_for<Destination: Key, Id: Key, Value>(
+  self,
+  address: Address<Destination, Id>,
+) -> Bool {
+  @destination == address.destination and @id == address.id
 }
