@@ -120,6 +120,29 @@ pub fn Plan.too_large(self) -> List<Address<Destination, Id>> {
   Set.of(@addresses.filter(address => not @sends(address))).into_list()
 }
 
+// Whether there are no requests. If a report's `retry` is empty, there's nothing left to ask.
+pub fn Plan.is_empty(self) -> Bool { @addresses.is_empty() }
+
+// A plan for some of this one's positions, with the same requests, sizes and limits.
+fn Plan.narrowed_to(
+  self,
+  take addresses: List<Address<Destination, Id>>,
+) -> Plan<Request, Destination, Id> {
+  proved require every address in addresses { has_entry(@queues, address) }
+
+  claim identical(result.addresses, old addresses) and result.is_part_of(self)
+
+  var queues = Map<Destination, Queue<Request, Id>>()
+  for address in addresses {
+    whole = @queues[address.destination]
+    edit queue =
+      queues.get_or_insert(address.destination, Queue { limits: whole.limits, entries: Map() })
+    _ = queue.entries.get_or_insert_by(address.id, () => whole.entries[address.id])
+  }
+
+  Plan { addresses, queues }
+}
+
 fn Queue.batches<Request: Copy, Id: Copy, Destination: Owned + Copy + Key>(
   self,
   destination: Destination,
@@ -157,6 +180,15 @@ fn Plan.sends(self, address: Address<Destination, Id>) -> Bool {
 // Whether this is one of the plan's requests, and is within its destination's size limit.
 pub spec fn Plan.is_due(self, address: Address<Destination, Id>) -> Bool {
   @queues.get(address.destination) is some(queue) and queue.is_due(address.id)
+}
+
+// Whether all of this plan's requests, sizes and limits are the same in the other.
+pub spec fn Plan.is_part_of(self, whole: Plan<Request, Destination, Id>) -> Bool {
+  every destination, queue in @queues {
+    whole.queues.get(destination) is some(other)
+      and queue.limits == other.limits
+      and every id, entry in queue.entries { identical(other.entries.get(id), some(entry)) }
+  }
 }
 
 spec fn Queue.is_due(self, id: Id) -> Bool {

@@ -1,6 +1,6 @@
 // This file is only here for its proofs. A generic function is proved for the types and closures
 // that the package gives it, so these calls supply some.
-import ./batch_out { Amount, Limits, Plan, Reply }
+import ./batch_out { Amount, Limits, Plan, Reply, times_sent }
 
 pub data Lookup { service: Text, id: Int, size: Amount, note: Text }
 
@@ -23,4 +23,16 @@ pub proof fn order_of_replies_is_ignored(
   require is_permutation(replies, shuffled)
 
   claim plan.reassemble(replies).outcomes == plan.reassemble(shuffled).outcomes
+}
+
+// A retry sends each unanswered request once, and repeats no call whose outcome is already known.
+pub proof fn retry_asks_for_what_is_missing(
+  plan: Plan<Lookup, Text, Int>,
+  replies: [Reply<Text, Int, Text>],
+  at: Size,
+) {
+  require at < plan.addresses.size
+
+  claim times_sent(plan.reassemble(replies).retry.batches(), plan.addresses[at])
+    == if plan.reassemble(replies).outcomes[at] is :unanswered { 1 } else { 0 }
 }

@@ -13,20 +13,23 @@ pub data Reply<Destination: Owned, Id: Owned, Value: Owned> {
 // replies came first. They're in the report's `conflicting`.
 pub type Outcome<Value: Owned> = answered(Value) | conflict | unanswered | too_large
 
-pub data Report<Destination: Owned, Id: Owned, Value: Owned> {
+pub data Report<Request: Owned + Copy, Destination: Owned + Copy + Key, Id: Owned + Copy + Key, Value: Owned> {
   // One for each of the plan's requests, in its position.
   outcomes: List<Outcome<Value>>,
   // The replies to anything that wasn't sent, in the order given.
   unexpected: List<Reply<Destination, Id, Value>>,
   // All the replies to the requests that ended in a conflict, in the order given.
   conflicting: List<Reply<Destination, Id, Value>>,
+  // A plan for just the positions that are unanswered. To get outcomes for the whole list, add its
+  // replies to the earlier ones, and give them all to the first plan.
+  retry: Plan<Request, Destination, Id>,
 }
 
 // Matches replies to requests. They may come in any order, and some may be missing or repeated.
 pub fn Plan.reassemble<Request, Destination, Id, Value: Owned + Copy + Equal>(
   self,
   replies: [Reply<Destination, Id, Value>],
-) -> Report<Destination, Id, Value> {
+) -> Report<Request, Destination, Id, Value> {
   claim result.outcomes.size == @addresses.size
   claim every at, address in @addresses {
     if @is_due(address) {
@@ -42,6 +45,11 @@ pub fn Plan.reassemble<Request, Destination, Id, Value: Owned + Copy + Equal>(
     replies.filter(reply => @is_due(reply.address()) and disagree(replies, reply.address())),
   )
 
+  claim result.retry.is_part_of(self)
+  claim result.retry.addresses == @addresses.filter(
+    address => @is_due(address) and not replies.any(reply => reply.is_for(address))
+  )
+
   heard = tally(replies)
   outcomes: List<Outcome<Value>> = @addresses.map(address => if @sends(address) {
     heard.get(address) else :unanswered
@@ -49,12 +57,16 @@ pub fn Plan.reassemble<Request, Destination, Id, Value: Owned + Copy + Equal>(
     :too_large
   })
 
+  unanswered = @addresses.filter(
+    address => @sends(address) and (heard.get(address) else :unanswered) is :unanswered
+  )
   Report {
     outcomes,
     unexpected: replies.filter(reply => not @sends(reply.address())),
     conflicting: replies.filter(
       reply => @sends(reply.address()) and heard.get(reply.address()) is some(:conflict)
     ),
+    retry: @narrowed_to(unanswered),
   }
 }
 
