@@ -3,8 +3,10 @@
 
 pub module
 
-part reassembly, proofs/lemmas
+part reassembly, saving, proofs/lemmas
 
+import bytes { Bytes }
+import json { Json }
 import ./packing
 
 pub type Count = packing.Count
@@ -19,10 +21,10 @@ pub type Batch<Request: Owned, Destination: Owned, Id: Owned> =
 // may use the same id for different things.
 pub data Address<Destination: Owned, Id: Owned> { destination: Destination, id: Id }
 
-type Entry<Request: Owned> { request: Request, size: Amount }
+data Entry<Request: Owned> { request: Request, size: Amount }
 
 // The distinct requests for one destination, in the order that they first appeared.
-type Queue<Request: Owned, Id: Owned + Key> { limits: Limits, entries: Map<Id, Entry<Request>> }
+data Queue<Request: Owned, Id: Owned + Key> { limits: Limits, entries: Map<Id, Entry<Request>> }
 
 // What to send, and where each reply belongs. It holds only data, and no call changes it.
 pub type Plan<Request: Owned + Copy, Destination: Owned + Copy + Key, Id: Owned + Copy + Key> {

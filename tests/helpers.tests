@@ -1,9 +1,11 @@
 import batch_out { Amount, Limits, Plan, Reply }
+import bytes { Bytes }
+import json { Json }
 
 pub type Service = users | orders
 
 // The note isn't part of a lookup's identity, so it tells repeats apart.
-pub data Lookup { service: Service, id: Int, size: Amount = 1, note: Text = "" }
+pub data Lookup is Json, Bytes { service: Service, id: Int, size: Amount = 1, note: Text = "" }
 
 pub fn user(id: Int, size: Amount = 1) -> Lookup { Lookup { service: :users, id, size } }
 pub fn order(id: Int, size: Amount = 1) -> Lookup { Lookup { service: :orders, id, size } }
