@@ -46,3 +46,10 @@ test "a value that doesn't equal itself is an answer if it comes once" {
   expect plan.reassemble([not_a_number]).outcomes[0] is :answered(_)
   expect plan.reassemble([not_a_number, not_a_number]).outcomes[0] is :conflict
 }
+
+test "a large answer can be shared among its repeats" {
+  page = Frozen.of("x".repeat(1_000_000))
+  plan = plan_of(List.filled(10_000, user(1)))
+  report = plan.reassemble([Reply { destination: Service.users, id: 1, value: page }])
+  expect report.outcomes.count(outcome => outcome is :answered(_)) == 10_000
+}
