@@ -1,6 +1,6 @@
 // This file is only here for its proofs. A generic function is proved for the types and closures
 // that the package gives it, so these calls supply some.
-import ./batch_out { Amount, Limits, Plan, Reply, times_sent }
+import ./batch_out { Amount, Limits, Outcome, Plan, Reply, times_sent }
 
 pub data Lookup { service: Text, id: Int, size: Amount, note: Text }
 
@@ -35,4 +35,12 @@ pub proof fn retry_asks_for_what_is_missing(
 
   claim times_sent(plan.reassemble(replies).retry.batches(), plan.addresses[at])
     == if plan.reassemble(replies).outcomes[at] is :unanswered { 1 } else { 0 }
+}
+
+// The claims are also checked for floats, where a value may not equal itself.
+pub fn float_outcomes(
+  plan: Plan<Lookup, Text, Int>,
+  replies: [Reply<Text, Int, F64>],
+) -> List<Outcome<F64>> {
+  plan.reassemble(replies).outcomes
 }

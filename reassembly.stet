@@ -118,13 +118,16 @@ pub spec fn follows_from<Destination: Owned + Key, Id: Owned + Key, Value: Owned
   }
 }
 
+// It takes two separate replies, even if a value doesn't equal itself.
 pub spec fn disagree<Destination: Owned + Key, Id: Owned + Key, Value: Owned + Equal>(
   replies: [Reply<Destination, Id, Value>],
   address: Address<Destination, Id>,
 ) -> Bool {
-  any one in replies {
-    any other in replies {
-      one.is_for(address) and other.is_for(address) and one.value != other.value
+  any later in 0..replies.size {
+    any earlier in 0..later {
+      replies[earlier].is_for(address)
+        and replies[later].is_for(address)
+        and replies[earlier].value != replies[later].value
     }
   }
 }
