@@ -13,3 +13,10 @@
 5. If replies to a request disagree, I'm told of a conflict, and neither is passed off as the answer.
 6. A reply to something that wasn't sent is listed as unexpected, and changes no outcome.
 7. The smaller plan asks for all that went unanswered, and for nothing else.
+
+## Other rules
+- A reply to a request that was too large is unexpected, and the request stays too large.
+- A reply that's unexpected is listed each time that it comes, and is never a conflict.
+- Values are compared with `==`. So two replies of NaN are a conflict, and of 0.0 and -0.0 the first one given is the answer.
+- Sizes can't be negative, and `max_count` is at least 1. The types rule anything else out.
+- A limit that's left out is the largest Int, so a batch's size always fits in one.
