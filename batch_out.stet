@@ -161,11 +161,6 @@ fn Queue.batches<Request: Copy, Id: Copy, Destination: Owned + Copy + Key>(
       == if @is_due(id) { 1 } else { 0 }
   }
 
-  prove every id: Id {
-    batches.flat_map(batch => batch.items).count(item => item.id == id)
-      == if @is_due(id) { 1 } else { 0 }
-  }
-
   proof times_sent_to_one(batches, destination)
   batches
 }
