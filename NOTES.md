@@ -13,6 +13,7 @@
 5. If replies to a request disagree, I'm told of a conflict, and neither is passed off as the answer.
 6. A reply to something that wasn't sent is listed as unexpected, and changes no outcome.
 7. The smaller plan asks for all that went unanswered, and for nothing else.
+8. Whatever README.md says that I can do with the package, I can do from a separate project that imports it.
 
 ## Other rules
 - A reply to a request that was too large is unexpected, and the request stays too large.

@@ -1,6 +1,7 @@
 #!/bin/sh
-# Uses the package from a separate project. The tests in tests/ can't show that this works, since
-# code inside a package may do things that its users can't, such as compare private fields.
+# Runs the README's example, the demo's test and all of tests/ from a separate project. It isn't
+# enough that they pass inside the package, where code may do things that users can't, such as
+# compare private fields.
 set -eu
 
 package=$PWD
@@ -14,6 +15,11 @@ as_user() { sed 's|^import batch_out|import local/batch_out|' "$package/$1"; }
 head -n 1 "$package/package.stet" > package.stet
 stet add "$package" local/batch_out
 
-mkdir tests
-as_user tests/comparing.tests > tests/comparing.tests
+mkdir readme demo tests
+sed -n '/^```stet$/,/^```$/p' "$package/README.md" | sed '/^```/d' > readme/main.stet
+stet run readme/main.stet > printed
+printf '%s\n' 'tea costs 250' 'jam got no reply' 'tea costs 250' | diff - printed
+
+for file in $(cd "$package" && echo demo/* tests/*); do as_user "$file" > "$file"; done
+stet test demo
 stet test tests

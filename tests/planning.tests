@@ -22,6 +22,19 @@ test "the first of a request's repeats is the one that's measured and sent" {
   expect plan.too_large().is_empty()
 }
 
+test "an identity can be a tuple or a record" {
+  lookups = [user(1), Lookup { ..user(1), note: "in French" }, user(1)]
+  by_tuple = Plan(lookups, lookup => (lookup.id, lookup.note), _ => "shop", _ => 1, _ => Limits {})
+  by_record = Plan(lookups, lookup => lookup, _ => "shop", _ => 1, _ => Limits {})
+  expect by_tuple.batches().map(batch => batch.requests()) == [[lookups[0], lookups[1]]]
+  expect by_record.batches().map(batch => batch.requests()) == [[lookups[0], lookups[1]]]
+}
+
+test "a plan has the address of each request, in its position" {
+  expect plan_of([user(1), order(2), user(1)]).addresses.map(at => (at.destination, at.id))
+    == [(:users, 1), (:orders, 2), (:users, 1)]
+}
+
 test "a request that's too large for its own destination is reported once, and isn't sent" {
   plan = plan_of([user(1, size: 11), order(1, size: 11), user(1, size: 11), user(2, size: 10)])
   expect plan.too_large() == [Address { destination: :users, id: 1 }]

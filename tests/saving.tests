@@ -1,6 +1,6 @@
 import batch_out { Plan }
-import bytes
-import json
+import bytes { Bytes }
+import json { Json }
 import ./helpers { Lookup, Service, order, plan_of, reply, user }
 
 type LookupPlan = Plan<Lookup, Service, Int>
@@ -16,6 +16,16 @@ test "a plan that's read back makes the same calls, and takes the replies" {
   loaded = json.decode<LookupPlan>(json.encode(plan))
   expect loaded.batches() == plan.batches()
   expect loaded.reassemble([reply(user(3), "Cy")]) == plan.reassemble([reply(user(3), "Cy")])
+}
+
+data Job is Json, Bytes { round: Int, plan: LookupPlan }
+
+test "a plan can be copied into the caller's own record, and be saved and compared with it" {
+  plan = plan_of([user(1), order(2), user(1)])
+  job = Job { round: 1, plan: copy plan }
+  expect job.plan == plan
+  expect json.decode<Job>(json.encode(job)) == job
+  expect bytes.try_decode<Job>(bytes.encode(job)) == job
 }
 
 const address = `{"destination":"users","id":1}`
