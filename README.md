@@ -65,7 +65,8 @@ This prints `tea costs 250`, `jam got no reply` and `tea costs 250`. demo/main.s
 - **Batches.** Destinations, and the requests for each, keep the order in which they first appear. A batch ends only when the next request doesn't fit. Requests aren't reordered to save calls.
 - **Replies.** Equal replies to one request are one answer, and any that differ make a conflict, which isn't retried. If a call fails, leave its replies out, and its requests are retried. If "not found" is a final answer, make it a value.
 - **Large values.** Each repeat gets its own copy of the answer. To share a large one, reply with `Frozen.of(value)`.
-- **Saving.** A plan is plain data. You can copy it, and compare it or write it as JSON or bytes if your request, destination and id types allow that.
+- **Comparing.** If your request type has `==`, so do plans and reports. Two plans are equal just when they have the same destination and id in each position, the same first request and size for each distinct request, and the same limits for each destination that they use. Two reports are equal just when all their parts are.
+- **Saving.** A plan is plain data. You can copy it, and write it as JSON or bytes if your request, destination and id types allow that.
 
 Time and memory grow in proportion to the requests and replies. The whole demo takes about 10 ms.
 

@@ -38,6 +38,16 @@ pub type Plan<Request: Owned + Copy, Destination: Owned + Copy + Key, Id: Owned 
     every id, _ in queue.entries { @addresses.has(Address { destination, id }) }
   }
 
+// A saved plan may hold an empty queue, for a destination that it doesn't use. That doesn't count.
+Plan<Request: Equal, Destination, Id> is Equal {
+  fn equals(self, other: Self) -> Bool {
+    @addresses == other.addresses
+      and @queues.all(
+        (destination, queue) => queue.entries.is_empty() or other.queues.get(destination) == queue
+      )
+  }
+}
+
 // Plans the calls for a list of requests. Of those with the same identity and destination, the
 // first is sent, and stands for the rest.
 //

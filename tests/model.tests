@@ -113,6 +113,38 @@ test "reports agree with the model" (
   expect plan.reassemble(shuffled).outcomes == outcomes
 }
 
+// All that counts when plans are compared: for each position, its first request and its limits.
+fn model_plan(requests: [Request], capacities: [Capacity; 3]) -> List<(Request, Capacity)> {
+  requests.flat_map(
+    request => firsts(requests)
+      .filter(first => first.host == request.host and first.id == request.id)
+      .map(first => (first, capacities[Int(first.host)]))
+  )
+}
+
+// Unrelated plans are seldom equal, so the second is the first with one thing changed.
+test "plans are equal just when the model's are" (
+  before: List<Request>,
+  request: Request,
+  after: List<Request>,
+  capacities: [Capacity; 3],
+  other: Request,
+  capacity: Capacity,
+) {
+  requests = before + [request] + after
+  var changed = copy requests, changed_capacities = capacities
+  match each(0..5) {
+    0 => changed[before.size].host = other.host
+    1 => changed[before.size].id = other.id
+    2 => changed[before.size].size = other.size
+    3 => changed.swap(0, before.size)
+    else => changed_capacities[Int(other.host)] = capacity
+  }
+
+  expect (plan_of(requests, capacities) == plan_of(changed, changed_capacities))
+    == (model_plan(requests, capacities) == model_plan(changed, changed_capacities))
+}
+
 test "retrying against services that answer one request a call ends with every answer" (
   requests: List<Request>,
   capacities: [Capacity; 3],

@@ -41,6 +41,11 @@ test "the saved form stays the same, so that plans from an earlier version can b
   expect json.encode(plan_of([user(1), user(1)])) == saved("{address},{address}", limits, entry)
 }
 
+test "the limits of a destination that a saved plan doesn't use don't tell it apart" {
+  loaded = json.decode<LookupPlan>(saved("", limits, ""))
+  expect loaded == plan_of([]) and plan_of([]) == loaded
+}
+
 test "a saved plan whose parts don't agree is refused" {
   damaged = each(
     saved(address, limits, ""),
