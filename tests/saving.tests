@@ -1,5 +1,6 @@
-import batch_out { Plan }
+import batch_out { Limits, Plan }
 import bytes { Bytes }
+import codec
 import json { Json }
 import ./helpers { Lookup, Service, order, plan_of, reply, user }
 
@@ -57,4 +58,58 @@ test "a saved plan whose parts don't agree is refused" {
   )
 
   expect json.decode<LookupPlan>(damaged) fails json.Error { .. }
+}
+
+// Many stores do this. It matters for text destinations and ids, which are the names of members.
+fn with_sorted_members(text: Str) -> Text { json.sort_keys(text) else panic("it isn't JSON") }
+
+type NumberPlan = Plan<Int, Text, Int>
+
+fn users_then_orders() -> NumberPlan {
+  Plan(
+    [2, 1, 3, 10],
+    identity: n => n,
+    destination: n => if n < 10 { "users" } else { "orders" },
+    size: _ => 1,
+    limits: _ => Limits { max_count: 2 },
+  )
+}
+
+// That plan, as the first version of the package wrote it.
+const old_json = `{"addresses":[{"destination":"users","id":2},{"destination":"users","id":1},`
+  + `{"destination":"users","id":3},{"destination":"orders","id":10}],"queues":{`
+  + `"users":{"limits":{"max_count":2,"max_size":9223372036854775807},"entries":[`
+  + `[2,{"request":2,"size":1}],[1,{"request":1,"size":1}],[3,{"request":3,"size":1}]]},`
+  + `"orders":{"limits":{"max_count":2,"max_size":9223372036854775807},"entries":[`
+  + `[10,{"request":10,"size":1}]]}}}`
+
+const old_hex = "82bea078c56445757365727382415fabed82ae7178ec1fffffffffffffff7f026602821837fc"
+  + "fa020101821837fcfa010103821837fcfa0301466f726465727382415fabed82ae7178ec1fff"
+  + "ffffffffffff7f02620a821837fcfa0a01a402d85d61d6024575736572730145757365727303"
+  + "4575736572730a466f7264657273"
+
+test "destinations keep their order, however the plan was saved" {
+  plan = users_then_orders()
+  old_bytes = codec.from_hex(old_hex) else panic("it isn't hex")
+  loaded = each(
+    plan,
+    bytes.try_decode<NumberPlan>(bytes.encode(plan)) else panic("new bytes were refused"),
+    bytes.try_decode<NumberPlan>(old_bytes) else panic("old bytes were refused"),
+    json.decode<NumberPlan>(json.encode(plan)),
+    json.decode<NumberPlan>(old_json),
+    json.decode<NumberPlan>(with_sorted_members(json.encode(plan))),
+    json.decode<NumberPlan>(with_sorted_members(old_json)),
+  )
+
+  expect loaded == plan
+  expect loaded.batches().map(batch => (batch.destination, batch.requests()))
+    == [("users", [2, 1]), ("users", [3]), ("orders", [10])]
+}
+
+test "text ids stay in their batches when a plan's members are sorted" {
+  words: List<Text> = ["tea", "jam", "bread"]
+  plan = Plan(words, word => word, _ => "shop", _ => 1, _ => Limits { max_count: 2 })
+  loaded = json.decode<Plan<Text, Text, Text>>(with_sorted_members(json.encode(plan)))
+  expect loaded == plan
+  expect loaded.batches().map(batch => batch.requests()) == [["tea", "jam"], ["bread"]]
 }
