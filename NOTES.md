@@ -14,6 +14,8 @@
 6. A reply to something that wasn't sent is listed as unexpected, and changes no outcome.
 7. The smaller plan asks for all that went unanswered, and for nothing else.
 8. Whatever README.md says that I can do with the package, I can do from a separate project that imports it.
+9. Equal plans give the same batches in the same order, and the same report for the same replies.
+10. A plan that's read back equals the original, even if a store has sorted its JSON's members. Plans that an earlier version saved still open.
 
 ## Other rules
 - A reply to a request that was too large is unexpected, and the request stays too large.

@@ -37,6 +37,18 @@ pub proof fn retry_asks_for_what_is_missing(
     == if plan.reassemble(replies).outcomes[at] is :unanswered { 1 } else { 0 }
 }
 
+// However two plans were made, if they're equal then they do the same.
+pub proof fn equal_plans_act_alike(
+  a: Plan<Lookup, Text, Int>,
+  b: Plan<Lookup, Text, Int>,
+  replies: [Reply<Text, Int, Text>],
+) {
+  require a == b
+
+  claim a.batches() == b.batches()
+  claim a.reassemble(replies) == b.reassemble(replies)
+}
+
 // The claims are also checked for floats, where a value may not equal itself.
 pub fn float_outcomes(
   plan: Plan<Lookup, Text, Int>,

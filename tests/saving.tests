@@ -1,4 +1,4 @@
-import batch_out { Limits, Plan }
+import batch_out { Limits, Plan, Reply }
 import bytes { Bytes }
 import codec
 import json { Json }
@@ -112,4 +112,38 @@ test "text ids stay in their batches when a plan's members are sorted" {
   loaded = json.decode<Plan<Text, Text, Text>>(with_sorted_members(json.encode(plan)))
   expect loaded == plan
   expect loaded.batches().map(batch => batch.requests()) == [["tea", "jam"], ["bread"]]
+}
+
+// There are few values of each, so that repeats, conflicts and requests that are too large are
+// common.
+type Small = Int where 0 <= it <= 3
+
+data Page is Json, Bytes { host: Small, path: Small, size: Small }
+
+type PagePlan = Plan<Page, Text, Text>
+
+test "a plan that's read back equals the original, and does the same" (
+  pages: List<Page>,
+  answers: List<(Page, Bool)>,
+) {
+  first = Plan(
+    pages,
+    identity: page => "{page.path}",
+    destination: page => "{page.host}",
+    size: page => page.size,
+    limits: _ => Limits { max_count: 2, max_size: 2 },
+  )
+
+  replies: List<Reply<Text, Text, Bool>> =
+    answers.map(((page, value)) => Reply { destination: "{page.host}", id: "{page.path}", value })
+  plan = each(first, first.reassemble(replies.first_items(1)).retry)
+  loaded = each(
+    bytes.try_decode<PagePlan>(bytes.encode(plan)) else panic("it was refused"),
+    json.decode<PagePlan>(json.encode(plan)),
+    json.decode<PagePlan>(with_sorted_members(json.encode(plan))),
+  )
+
+  expect loaded == plan
+  expect loaded.batches() == plan.batches() and loaded.too_large() == plan.too_large()
+  expect loaded.reassemble(replies) == plan.reassemble(replies)
 }
