@@ -23,13 +23,14 @@ pub data Address<Destination: Owned, Id: Owned> { destination: Destination, id: 
 
 data Entry<Request: Owned> { request: Request, size: Amount }
 
-// The distinct requests for one destination, in the order that they first appeared.
+// The distinct requests for one destination.
 data Queue<Request: Owned, Id: Owned + Key> { limits: Limits, entries: Map<Id, Entry<Request>> }
 
 // What to send, and where each reply belongs. It holds only data, and no call changes it.
 pub type Plan<Request: Owned + Copy, Destination: Owned + Copy + Key, Id: Owned + Copy + Key> {
   // One for each original request, in its position.
   pub readonly addresses: List<Address<Destination, Id>>,
+  // These and their entries may be in any order, since a store may sort a saved plan's JSON.
   queues: Map<Destination, Queue<Request, Id>>,
 }
   // The queues hold every request, and nothing else.
@@ -110,6 +111,11 @@ pub fn Plan.batches(self) -> List<Batch<Request, Destination, Id>> {
     times_sent(result, address) == if @is_due(address) { 1 } else { 0 }
   }
 
+  // Narrowing to every position puts the queues in order.
+  @narrowed_to(@addresses).batches_as_queued()
+}
+
+fn Plan.batches_as_queued(self) -> List<Batch<Request, Destination, Id>> {
   var batches = List<Batch<Request, Destination, Id>>()
   for destination, queue in @queues {
     invariant every address: Address<Destination, Id> {
@@ -135,7 +141,8 @@ pub fn Plan.too_large(self) -> List<Address<Destination, Id>> {
 // Whether there are no requests. If a report's `retry` is empty, there's nothing left to ask.
 pub fn Plan.is_empty(self) -> Bool { @addresses.is_empty() }
 
-// A plan for some of this one's positions, with the same requests, sizes and limits.
+// A plan for some of this one's positions, with the same requests, sizes and limits. Its queues are
+// in the order of those positions.
 fn Plan.narrowed_to(
   self,
   take addresses: List<Address<Destination, Id>>,
@@ -143,9 +150,13 @@ fn Plan.narrowed_to(
   proved require every address in addresses { has_entry(@queues, address) }
 
   claim identical(result.addresses, old addresses) and result.is_part_of(self)
+  claim are_in_order(result.queues, result.addresses)
+  claim every _, queue in result.queues { not queue.entries.is_empty() }
 
   var queues = Map<Destination, Queue<Request, Id>>()
-  for address in addresses {
+  for at, address in addresses {
+    invariant are_in_order(queues, addresses[..at])
+
     whole = @queues[address.destination]
     edit queue =
       queues.get_or_insert(address.destination, Queue { limits: whole.limits, entries: Map() })
@@ -162,6 +173,14 @@ fn Queue.batches<Request: Copy, Id: Copy, Destination: Owned + Copy + Key>(
   claim every address: Address<Destination, Id> {
     times_sent(result, address)
       == if address.destination == destination and @is_due(address.id) { 1 } else { 0 }
+  }
+
+  claim every batch in result {
+    batch.destination == destination and every item in batch.items {
+      @entries.get(item.id) is some(entry)
+        and identical(item.request, entry.request)
+        and item.size == entry.size
+    }
   }
 
   items = @entries.map((id, entry) => Item { id, request: entry.request, size: entry.size })
@@ -207,6 +226,35 @@ spec fn has_entry<Request: Owned, Destination: Owned + Key, Id: Owned + Key>(
   address: Address<Destination, Id>,
 ) -> Bool {
   queues.get(address.destination) is some(queue) and queue.entries.has(address.id)
+}
+
+// Whether the destinations, and the ids for each, are in the order that they first appear.
+spec fn are_in_order<Request: Owned, Destination: Owned + Copy + Key, Id: Owned + Copy + Key>(
+  queues: Map<Destination, Queue<Request, Id>>,
+  addresses: [Address<Destination, Id>],
+) -> Bool {
+  queues.keys() == destinations_in(addresses) and every destination, queue in queues {
+    queue.entries.keys() == ids_in(addresses, destination)
+  }
+}
+
+spec fn destinations_in<Destination: Owned + Key, Id: Owned + Key>(
+  addresses: [Address<Destination, Id>],
+) -> [Destination] {
+  last = addresses.last() else return []
+  before = destinations_in(addresses[..addresses.size - 1])
+  if before.has(last.destination) { before } else { before + [last.destination] }
+}
+
+spec fn ids_in<Destination: Owned + Key, Id: Owned + Key>(
+  addresses: [Address<Destination, Id>],
+  destination: Destination,
+) -> [Id] {
+  claim result.is_empty() or destinations_in(addresses).has(destination)
+
+  last = addresses.last() else return []
+  before = ids_in(addresses[..addresses.size - 1], destination)
+  if last.destination != destination or before.has(last.id) { before } else { before + [last.id] }
 }
 
 pub spec fn times_sent<Request: Owned, Destination: Owned + Key, Id: Owned + Key>(

@@ -1,6 +1,9 @@
 // This file is only here for its proofs. A generic function is proved for the types and closures
 // that the package gives it, so these calls supply some.
-import ./batch_out { Amount, Limits, Outcome, Plan, Reply, times_sent }
+import ./batch_out {
+  Address, Amount, Limits, Outcome, Plan, Reply, equal_plans_have_equal_batches, parts_are_equal,
+  times_sent,
+}
 
 pub data Lookup { service: Text, id: Int, size: Amount, note: Text }
 
@@ -47,6 +50,14 @@ pub proof fn equal_plans_act_alike(
 
   claim a.batches() == b.batches()
   claim a.reassemble(replies) == b.reassemble(replies)
+
+  equal_plans_have_equal_batches(a, b)
+  prove every address: Address<Text, Int> { a.is_due(address) == b.is_due(address) }
+  prove a.reassemble(replies).outcomes == b.reassemble(replies).outcomes
+  prove a.reassemble(replies).unexpected == b.reassemble(replies).unexpected
+  prove a.reassemble(replies).conflicting == b.reassemble(replies).conflicting
+  prove a.reassemble(replies).retry.addresses == b.reassemble(replies).retry.addresses
+  parts_are_equal(a.reassemble(replies).retry, a, b.reassemble(replies).retry, b)
 }
 
 // The claims are also checked for floats, where a value may not equal itself.

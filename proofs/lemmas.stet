@@ -18,3 +18,83 @@ proof fn times_sent_to_one<Request: Owned, Destination: Owned + Key, Id: Owned +
 
   if not batches.is_empty() { times_sent_to_one(batches[..batches.size - 1], destination) }
 }
+
+// The lemmas below ask that Request is a Key, so that it holds no Map or float of its own.
+
+// Equal plans give equal plans for the same positions.
+internal proof fn parts_are_equal<Request: Owned + Copy + Key, Destination: Owned + Copy + Key, Id: Owned + Copy + Key>(
+  a_part: Plan<Request, Destination, Id>,
+  a: Plan<Request, Destination, Id>,
+  b_part: Plan<Request, Destination, Id>,
+  b: Plan<Request, Destination, Id>,
+) {
+  require a == b, a_part.is_part_of(a), b_part.is_part_of(b), a_part.addresses == b_part.addresses
+
+  claim a_part == b_part
+
+  prove every destination, queue in a_part.queues {
+    queue.entries.is_empty() or b_part.queues.get(destination) == queue
+  } by {
+    if not queue.entries.is_empty() {
+      prove a_part.addresses.has(Address { destination, id: queue.entries.key_at(0) })
+      prove b_part.queues.has(destination)
+      prove not a.queues[destination].entries.is_empty()
+      prove a.queues[destination] == b.queues[destination]
+      prove every id, entry in queue.entries {
+        b_part.queues[destination].entries.get(id) == entry
+      } by {
+        prove a_part.addresses.has(Address { destination, id })
+      }
+
+      prove every id, _ in b_part.queues[destination].entries { queue.entries.has(id) } by {
+        prove b_part.addresses.has(Address { destination, id })
+      }
+
+      prove queue.entries == b_part.queues[destination].entries
+    }
+  }
+}
+
+// Equal Maps can differ only in their order.
+proof fn ordered_plans_are_identical<Request: Owned + Copy + Key, Destination: Owned + Copy + Key, Id: Owned + Copy + Key>(
+  a: Plan<Request, Destination, Id>,
+  b: Plan<Request, Destination, Id>,
+) {
+  require a == b, are_in_order(a.queues, a.addresses), are_in_order(b.queues, b.addresses)
+  require every _, queue in a.queues { not queue.entries.is_empty() }
+
+  claim identical(a, b)
+
+  maps_go_by_entries()
+  prove a.queues.keys() == b.queues.keys()
+  prove every at in 0..a.queues.size {
+    identical(a.queues.value_at(at), b.queues.value_at(at))
+  } by {
+    prove a.queues.key_at(at) == b.queues.key_at(at)
+    spec left = a.queues.value_at(at)
+    spec right = b.queues.value_at(at)
+    prove left == right
+    prove left.entries.keys() == right.entries.keys()
+    prove every i in 0..left.entries.size {
+      left.entries.key_at(i) == right.entries.key_at(i)
+        and identical(left.entries.value_at(i), right.entries.value_at(i))
+    }
+
+    prove identical(left.entries.entry_list(), right.entries.entry_list())
+  }
+
+  prove identical(a.queues.entry_list(), b.queues.entry_list())
+}
+
+internal proof fn equal_plans_have_equal_batches<Request: Owned + Copy + Key, Destination: Owned + Copy + Key, Id: Owned + Copy + Key>(
+  a: Plan<Request, Destination, Id>,
+  b: Plan<Request, Destination, Id>,
+) {
+  require a == b
+
+  claim a.batches() == b.batches()
+
+  maps_go_by_entries()
+  parts_are_equal(a.narrowed_to(a.addresses), a, b.narrowed_to(b.addresses), b)
+  ordered_plans_are_identical(a.narrowed_to(a.addresses), b.narrowed_to(b.addresses))
+}
