@@ -6,6 +6,7 @@ import json
 const length = 200_000
 
 type NumberPlan = Plan<Int, Int, Int>
+type TextPlan = Plan<Int, Text, Text>
 
 data WrongAnswer { shape: Text }
 
@@ -51,10 +52,29 @@ fn run_conflict() {
   Console.print("one request whose replies all differ: {Clock.monotonic() - started}")
 }
 
+// Text destinations and ids are the names of JSON's members, so sorting moves nearly all of them.
+fn run_sorted(shape: Str, destinations: Int) {
+  started = Clock.monotonic()
+  plan: TextPlan = Plan(
+    List.filled_by(length, n => length - n),
+    identity: n => "{n}",
+    destination: n => "{n % destinations}",
+    size: _ => 1,
+    limits: _ => Limits { max_count: 100 },
+  )
+
+  sorted = json.sort_keys(json.encode(plan)) else fail WrongAnswer { shape }
+  loaded = json.decode<TextPlan>(sorted)
+  if loaded != plan or loaded.batches() != plan.batches() { fail WrongAnswer { shape } }
+  Console.print("{shape}: {Clock.monotonic() - started}")
+}
+
 fn main() {
   run("many repeats", ids: 1000, destinations: 5, max_count: 100)
   run("one huge batch", ids: length, destinations: 1, max_count: length)
   run("a batch each", ids: length, destinations: 1, max_count: 1)
   run("a destination each", ids: length, destinations: length, max_count: 100)
   run_conflict()
+  run_sorted("sorted ids", destinations: 1)
+  run_sorted("sorted destinations", destinations: length)
 }
