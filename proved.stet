@@ -54,8 +54,6 @@ pub proof fn equal_plans_act_alike(
   equal_plans_have_equal_batches(a, b)
   prove every address: Address<Text, Int> { a.is_due(address) == b.is_due(address) }
   prove a.reassemble(replies).outcomes == b.reassemble(replies).outcomes
-  prove a.reassemble(replies).unexpected == b.reassemble(replies).unexpected
-  prove a.reassemble(replies).conflicting == b.reassemble(replies).conflicting
   prove a.reassemble(replies).retry.addresses == b.reassemble(replies).retry.addresses
   parts_are_equal(a.reassemble(replies).retry, a, b.reassemble(replies).retry, b)
 }

@@ -94,7 +94,6 @@ internal proof fn equal_plans_have_equal_batches<Request: Owned + Copy + Key, De
 
   claim a.batches() == b.batches()
 
-  maps_go_by_entries()
   parts_are_equal(a.narrowed_to(a.addresses), a, b.narrowed_to(b.addresses), b)
   ordered_plans_are_identical(a.narrowed_to(a.addresses), b.narrowed_to(b.addresses))
 }
