@@ -1,10 +1,5 @@
 # Notes
 
-## Open questions
-- **Is the same identity at two destinations one request or two?** It's two. User 7 and order 7 are different things, and merging them would hand one of them the other's answer. So a reply names its destination as well as its identity.
-- **Does a conflict count as unanswered?** No. It's reported and isn't asked again, since a third reply can't take back the two that disagree.
-- **What do the smaller plan's outcomes line up with?** With the unanswered requests, repeats included, in their original order. For outcomes over the whole list, the replies of every round go to the first plan.
-
 ## Rules that must always hold
 1. Each distinct request is in exactly one batch, for its own destination, or else it's reported as too large. Nothing else is sent.
 2. No batch is empty, or has more requests or a larger size than its destination accepts.
@@ -15,7 +10,7 @@
 7. The smaller plan asks for all that went unanswered, and for nothing else.
 8. Whatever README.md says that I can do with the package, I can do from a separate project that imports it.
 9. Equal plans give the same batches in the same order, and the same report for the same replies.
-10. A plan that's read back equals the original, even if a store has sorted its JSON's members. Plans that an earlier version saved still open.
+10. A plan that's read back equals the original and behaves like it, even if a store has sorted its JSON's members. Plans that an earlier version saved still open.
 
 ## Other rules
 - A reply to a request that was too large is unexpected, and the request stays too large.

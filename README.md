@@ -60,13 +60,13 @@ This prints `tea costs 250`, `jam got no reply` and `tea costs 250`. demo/main.s
 | `report.conflicting` | All the replies to the requests that ended in a conflict. |
 | `report.retry` | A plan for just the unanswered positions. Its own outcomes line up with those, and not with the whole list. |
 
-- **Repeats.** Requests with the same identity and the same destination are one request, and the first is the one that's measured and sent. So put everything that affects the answer in the identity, which can be a tuple or a record.
+- **Repeats.** Requests with the same identity and the same destination are one request, and the first is the one that's measured and sent. The same identity at two destinations is two requests, so a reply names both. So put everything that affects the answer in the identity, which can be a tuple or a record.
 - **Limits.** Each destination has its own, and you can leave out either. A batch's size is the sum of its requests' sizes, so count separators in `size`, and take any fixed overhead off `max_size`.
 - **Batches.** Destinations, and the requests for each, keep the order in which they first appear. A batch ends only when the next request doesn't fit. Requests aren't reordered to save calls.
 - **Replies.** Equal replies to one request are one answer, and any that differ make a conflict, which isn't retried. If a call fails, leave its replies out, and its requests are retried. If "not found" is a final answer, make it a value.
 - **Large values.** Each repeat gets its own copy of the answer. To share a large one, reply with `Frozen.of(value)`.
 - **Comparing.** If your request type has `==`, so do plans and reports. Two plans are equal just when they have the same destination and id in each position, the same first request and size for each distinct request, and the same limits for each destination that they use. Two reports are equal just when all their parts are.
-- **Saving.** A plan is plain data. You can copy it, and write it as JSON or bytes if your request, destination and id types allow that.
+- **Saving.** A plan is plain data. You can copy it, and write it as JSON or bytes if your request, destination and id types allow that. Read back, it equals the original and makes the same calls in the same order, even if your store sorts the members of JSON objects.
 
 Time and memory grow in proportion to the requests and replies. The whole demo takes about 10 ms.
 
@@ -77,10 +77,13 @@ Time and memory grow in proportion to the requests and replies. The whole demo t
 - Shuffling the replies doesn't change the outcomes. That's proved for text values. Floats have the exceptions in NOTES.md.
 - `unexpected` has just the replies to what wasn't sent, and `conflicting` just those to requests in conflict.
 - The retry has just the unanswered positions, with the same requests, sizes and limits, and sends each of them once.
+- Equal plans give the same batches in the same order, and equal reports for the same replies. That's proved for text values, and requests that hold no float or Map.
 
 The code is generic, and the proofs are checked for the types and functions that proved.stet, the demo and test/scale.stet give it. They take it that your four functions give the same answer each time.
 
 ## What's only tested
-Against a slow, plain model: that the first repeat is the one that's sent, the order of batches and requests, that no batch ends early, and `batch.requests()`. By examples and generated plans: saving and reading back, and passing on your functions' failures. test/scale.stet runs 200,000 requests in the worst shapes that we know of.
+Against a slow, plain model: that the first repeat is the one that's sent, that batches and requests are in order of first appearance, that no batch ends early, `batch.requests()`, and which plans are equal. By examples and generated plans: which reports are equal, saving and reading back, and passing on your functions' failures. test/scale.stet runs 200,000 requests in the worst shapes that we know of.
 
-When a saved plan is read, it's checked at run time that its parts agree, and it's refused if they don't. Two lookups in building a retry are also checked at run time, and only a bug here could make them fail.
+test/separate_project.sh runs the example above and all of tests/ from a project that imports the package. test/upgrade.sh checks that a program which saved plans with the first version can take this one.
+
+When a saved plan is read, it's checked at run time that its parts agree, and it's refused if they don't. Two lookups that `batches()` and a retry share are also checked at run time, and only a bug here could make them fail.
