@@ -77,6 +77,15 @@ pub fn Plan.new<Request, Destination, Id, E>(
     }
   }
 
+  // Of a request's repeats, it's the first that's kept.
+  claim if succeeds {
+    every at, address in result.addresses {
+      if not result.addresses[..at].has(address) {
+        identical(result.queues[address.destination].entries[address.id].request, requests[at])
+      }
+    }
+  }
+
   var addresses = List<Address<Destination, Id>>(), queues = Map<Destination, Queue<Request, Id>>()
   for request in requests {
     address = Address { destination: destination(request), id: identity(request) }
