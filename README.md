@@ -79,6 +79,7 @@ Time and memory grow in proportion to the requests and replies. The whole demo t
 - `unexpected` has just the replies to what wasn't sent, and `conflicting` just those to requests in conflict.
 - The retry has just the unanswered positions, with the same requests, sizes and limits, and sends each of them once.
 - Equal plans give the same batches in the same order, and equal reports for the same replies. That's proved for text values, and requests that hold no float or Map.
+- The package's own code never panics.
 
 The code is generic, and the proofs are checked for the types and functions that proved.stet, the demo and test/scale.stet give it. They take it that your four functions give the same answer each time.
 
@@ -87,4 +88,4 @@ Against a slow, plain model: that batches and requests are in order of first app
 
 test/separate_project.sh runs the example above and all of tests/ from a project that imports the package. test/upgrade.sh checks that a program which saved plans with the first version can take this one.
 
-When a saved plan is read, it's checked at run time that its parts agree, and it's refused if they don't. Two lookups that `batches()` and a retry share are also checked at run time, and only a bug here could make them fail.
+When a saved plan is read, it's checked at run time that its parts agree, and it's refused if they don't.

@@ -3,6 +3,9 @@
 
 pub module
 
+// The lookups in `narrowed_to` are safe because of Plan's claims, so `stet add` proves those again.
+must not panic
+
 part reassembly, saving, proofs/lemmas
 
 import bytes { Bytes }
@@ -88,6 +91,15 @@ pub fn Plan.new<Request, Destination, Id, E>(
 
   var addresses = List<Address<Destination, Id>>(), queues = Map<Destination, Queue<Request, Id>>()
   for request in requests {
+    // `stet add` proves the claims for any function, and so needs to know that these calls return.
+    invariant every name, queue in queues {
+      limits(name) returns _ and every _, entry in queue.entries {
+        size(entry.request) returns _
+          and destination(entry.request) returns _
+          and identity(entry.request) returns _
+      }
+    }
+
     address = Address { destination: destination(request), id: identity(request) }
     edit queue = queues.get_or_insert_by(address.destination, () => Queue {
       limits: limits(address.destination),

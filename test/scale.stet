@@ -1,6 +1,6 @@
 // Runs long lists of the shapes that would be slowest if any step took quadratic time, which at
 // this length would be many minutes.
-import batch_out { Limits, Outcome, Plan, Reply }
+import batch_out { Count, Limits, Outcome, Plan, Reply }
 import json
 
 const length = 200_000
@@ -11,7 +11,7 @@ type TextPlan = Plan<Int, Text, Text>
 data WrongAnswer { shape: Text }
 
 // Request n has the id n % ids, and goes to that id's destination. Only even ids get a reply.
-fn run(shape: Str, ids: Int, destinations: Int, max_count: Int) {
+fn run(shape: Str, ids: Count, destinations: Count, max_count: Count) {
   started = Clock.monotonic()
   requests = List.filled_by(length, n => n)
   plan: NumberPlan = Plan(
@@ -53,7 +53,7 @@ fn run_conflict() {
 }
 
 // Text destinations and ids are the names of JSON's members, so sorting moves nearly all of them.
-fn run_sorted(shape: Str, destinations: Int) {
+fn run_sorted(shape: Str, destinations: Count) {
   started = Clock.monotonic()
   plan: TextPlan = Plan(
     List.filled_by(length, n => length - n),

@@ -13,7 +13,11 @@ cd "$project"
 as_user() { sed 's|^import batch_out|import local/batch_out|' "$package/$1"; }
 
 head -n 1 "$package/package.stet" > package.stet
-stet add "$package" local/batch_out
+stet add "$package" local/batch_out > added 2>&1 || { cat added; exit 1; }
+if grep -i -E 'guard|panic|not proved' added; then
+  echo 'stet add warns users about the package' >&2
+  exit 1
+fi
 
 mkdir readme demo tests
 sed -n '/^```stet$/,/^```$/p' "$package/README.md" | sed '/^```/d' > readme/main.stet
