@@ -121,24 +121,38 @@ pub fn Plan.batches(self) -> List<Batch<Request, Destination, Id>> {
 
   // Each item is the request that was planned, with the size that was measured.
   claim every batch in result {
-    every item in batch.items {
-      @queues[batch.destination].entries.get(item.id) is some(entry)
-        and identical(item.request, entry.request)
-        and item.size == entry.size
-    }
+    every item in batch.items { @queues[batch.destination].holds(item) }
   }
 
   claim every address: Address<Destination, Id> {
     times_sent(result, address) == if @is_due(address) { 1 } else { 0 }
   }
 
+  claim @ends_none_early(result)
+
   // Narrowing to every position puts the queues in order.
   @narrowed_to(@addresses).batches_as_queued()
 }
 
 fn Plan.batches_as_queued(self) -> List<Batch<Request, Destination, Id>> {
+  claim every batch in result {
+    @queues.get(batch.destination) is some(queue) and batch.obeys(queue.limits)
+  }
+
+  claim every batch in result {
+    every item in batch.items { @queues[batch.destination].holds(item) }
+  }
+
+  claim every address: Address<Destination, Id> {
+    times_sent(result, address) == if @is_due(address) { 1 } else { 0 }
+  }
+
+  claim @ends_none_early(result)
+
   var batches = List<Batch<Request, Destination, Id>>()
   for destination, queue in @queues {
+    invariant every batch in batches { not _rest.has(batch.destination) }
+    invariant @ends_none_early(batches)
     invariant every address: Address<Destination, Id> {
       times_sent(batches, address)
         == if @is_due(address) and not _rest.has(address.destination) { 1 } else { 0 }
@@ -196,15 +210,15 @@ fn Queue.batches<Request: Copy, Id: Copy, Destination: Owned + Copy + Key>(
       == if address.destination == destination and @is_due(address.id) { 1 } else { 0 }
   }
 
+  claim every batch in result { batch.destination == destination and batch.obeys(@limits) }
   claim every batch in result {
-    batch.destination == destination and every item in batch.items {
-      @entries.get(item.id) is some(entry)
-        and identical(item.request, entry.request)
-        and item.size == entry.size
-    }
+    every item in batch.items { @holds(item) }
   }
 
+  claim every at in 1..result.size { result[at - 1].is_too_full_for(result[at], @limits) }
+
   items = @entries.map((id, entry) => Item { id, request: entry.request, size: entry.size })
+  prove every item in items { @holds(item) }
   batches = packing.pack(destination, items, @limits)
   prove every id: Id {
     items.count(item => item.id == id and item.size <= @limits.max_size)
@@ -238,8 +252,24 @@ pub spec fn Plan.is_part_of(self, whole: Plan<Request, Destination, Id>) -> Bool
   }
 }
 
+// Whether each batch is the last for its destination, or has no room for the next request.
+pub spec fn Plan.ends_none_early(self, batches: [Batch<Request, Destination, Id>]) -> Bool {
+  every at in 1..batches.size {
+    if batches[at - 1].destination == batches[at].destination {
+      @queues.get(batches[at].destination) is some(queue)
+        and batches[at - 1].is_too_full_for(batches[at], queue.limits)
+    }
+  }
+}
+
 spec fn Queue.is_due(self, id: Id) -> Bool {
   @entries.get(id) is some(entry) and entry.size <= @limits.max_size
+}
+
+spec fn Queue.holds(self, item: Item<Request, Id>) -> Bool {
+  @entries.get(item.id) is some(entry)
+    and identical(item.request, entry.request)
+    and item.size == entry.size
 }
 
 spec fn has_entry<Request: Owned, Destination: Owned + Key, Id: Owned + Key>(

@@ -41,6 +41,14 @@ pub fn pack<Request: Owned + Copy, Destination: Owned + Copy, Id: Owned + Copy>(
     identical(batch.destination, destination) and batch.obeys(limits)
   }
 
+  claim every batch in result {
+    every item in batch.items {
+      any given in items { identical(given, item) }
+    }
+  }
+
+  claim every at in 1..result.size { result[at - 1].is_too_full_for(result[at], limits) }
+
   var batches = List<Batch<Request, Destination, Id>>()
   var open = List<Item<Request, Id>>(), room = limits.max_size
   for item in items {
@@ -60,4 +68,15 @@ pub fn pack<Request: Owned + Copy, Destination: Owned + Copy, Id: Owned + Copy>(
 
 pub spec fn Batch.obeys(self, limits: Limits) -> Bool {
   1 <= @items.size <= limits.max_count and @items.sum(item => item.size) <= limits.max_size
+}
+
+// Whether this batch would break a limit if it took the first request of the next one.
+pub spec fn Batch.is_too_full_for(
+  self,
+  next: Batch<Request, Destination, Id>,
+  limits: Limits,
+) -> Bool {
+  next.items.first() is some(first)
+    and (@items.size + 1 > limits.max_count
+      or @items.sum(item => item.size) + first.size > limits.max_size)
 }
