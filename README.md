@@ -74,6 +74,7 @@ Time and memory grow in proportion to the requests and replies. The whole demo t
 - Each distinct request is in exactly one batch, for its own destination, or else it's listed once as too large, which happens just when its size is over the limit. Nothing else is in a batch.
 - Of a request's repeats, the first is the one that's measured and sent.
 - No batch is empty, or is over its destination's count or size.
+- Destinations, and the requests for each, are sent in the order that they first appear.
 - No batch ends early: if another follows for the same destination, its first request wouldn't have fitted.
 - There's one outcome for each request, in its position. For one that was sent, it's a conflict if two of its replies differ, unanswered if it has none, and otherwise their value. The rest are too large.
 - Shuffling the replies doesn't change the outcomes. That's proved for text values. Floats have the exceptions in NOTES.md.
@@ -85,7 +86,7 @@ Time and memory grow in proportion to the requests and replies. The whole demo t
 The code is generic, and the proofs are checked for the types and functions that proved.stet, the demo and test/scale.stet give it. They take it that your four functions give the same answer each time.
 
 ## What's only tested
-Against a slow, plain model: that batches and requests are in order of first appearance, `batch.requests()`, and which plans are equal. By examples and generated plans: which reports are equal, saving and reading back, and passing on your functions' failures. test/scale.stet runs 200,000 requests in the worst shapes that we know of.
+Against a slow, plain model: `batch.requests()`, and which plans are equal. By examples and generated plans: which reports are equal, saving and reading back, and passing on your functions' failures. test/scale.stet runs 200,000 requests in the worst shapes that we know of.
 
 test/separate_project.sh runs the example above and all of tests/ from a project that imports the package. test/upgrade.sh checks that a program which saved plans with the first version can take this one.
 

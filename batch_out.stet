@@ -129,9 +129,13 @@ pub fn Plan.batches(self) -> List<Batch<Request, Destination, Id>> {
   }
 
   claim @ends_none_early(result)
+  claim addresses_sent(result) == destinations_in(@addresses)
+    .flat_map(destination => @due_among(destination, ids_in(@addresses, destination)))
 
   // Narrowing to every position puts the queues in order.
-  @narrowed_to(@addresses).batches_as_queued()
+  ordered = @narrowed_to(@addresses)
+  proof ordered_plan_has_order_of_addresses(ordered, self)
+  ordered.batches_as_queued()
 }
 
 fn Plan.batches_as_queued(self) -> List<Batch<Request, Destination, Id>> {
@@ -148,9 +152,13 @@ fn Plan.batches_as_queued(self) -> List<Batch<Request, Destination, Id>> {
   }
 
   claim @ends_none_early(result)
+  claim addresses_sent(result)
+    == @queues.keys().flat_map(destination => @due_among(destination, @ids_for(destination)))
 
   var batches = List<Batch<Request, Destination, Id>>()
   for destination, queue in @queues {
+    invariant addresses_sent(batches) == @queues.keys()[..@queues.size - _rest.size()]
+      .flat_map(done => @due_among(done, @ids_for(done)))
     invariant every batch in batches { not _rest.has(batch.destination) }
     invariant @ends_none_early(batches)
     invariant every address: Address<Destination, Id> {
@@ -216,6 +224,8 @@ fn Queue.batches<Request: Copy, Id: Copy, Destination: Owned + Copy + Key>(
   }
 
   claim every at in 1..result.size { result[at - 1].is_too_full_for(result[at], @limits) }
+  claim addresses_sent(result)
+    == @entries.keys().filter(id => @is_due(id)).map(id => Address { destination, id })
 
   items = @entries.map((id, entry) => Item { id, request: entry.request, size: entry.size })
   prove every item in items { @holds(item) }
@@ -225,7 +235,12 @@ fn Queue.batches<Request: Copy, Id: Copy, Destination: Owned + Copy + Key>(
       == if @is_due(id) { 1 } else { 0 }
   }
 
-  proof times_sent_to_one(batches, destination)
+  proof {
+    times_sent_to_one(batches, destination)
+    addresses_sent_to_one(batches, destination)
+    due_items_have_due_ids(self, destination, items, @entries.keys())
+  }
+
   batches
 }
 
@@ -260,6 +275,19 @@ pub spec fn Plan.ends_none_early(self, batches: [Batch<Request, Destination, Id>
         and batches[at - 1].is_too_full_for(batches[at], queue.limits)
     }
   }
+}
+
+// The addresses of those of a destination's ids that are due, in the same order.
+pub spec fn Plan.due_among(
+  self,
+  destination: Destination,
+  ids: [Id],
+) -> [Address<Destination, Id>] {
+  ids.filter(id => @is_due(Address { destination, id })).map(id => Address { destination, id })
+}
+
+spec fn Plan.ids_for(self, destination: Destination) -> [Id] {
+  if @queues.get(destination) is some(queue) { queue.entries.keys() } else { [] }
 }
 
 spec fn Queue.is_due(self, id: Id) -> Bool {
@@ -306,6 +334,16 @@ spec fn ids_in<Destination: Owned + Key, Id: Owned + Key>(
   last = addresses.last() else return []
   before = ids_in(addresses[..addresses.size - 1], destination)
   if last.destination != destination or before.has(last.id) { before } else { before + [last.id] }
+}
+
+// Every request in these batches, in the order that they're sent.
+pub spec fn addresses_sent<Request: Owned, Destination: Owned + Key, Id: Owned + Key>(
+  batches: [Batch<Request, Destination, Id>],
+) -> [Address<Destination, Id>] {
+  batches.flat_map(batch => batch.items.map(item => Address {
+    destination: batch.destination,
+    id: item.id,
+  }))
 }
 
 pub spec fn times_sent<Request: Owned, Destination: Owned + Key, Id: Owned + Key>(

@@ -19,6 +19,75 @@ proof fn times_sent_to_one<Request: Owned, Destination: Owned + Key, Id: Owned +
   if not batches.is_empty() { times_sent_to_one(batches[..batches.size - 1], destination) }
 }
 
+// Likewise, it's enough to list their items' ids.
+proof fn addresses_sent_to_one<Request: Owned, Destination: Owned + Key, Id: Owned + Key>(
+  batches: [Batch<Request, Destination, Id>],
+  destination: Destination,
+) {
+  require every batch in batches { batch.destination == destination }
+
+  claim addresses_sent(batches)
+    == batches.flat_map(batch => batch.items).map(item => Address { destination, id: item.id })
+
+  if not batches.is_empty() {
+    addresses_sent_to_one(batches[..batches.size - 1], destination)
+  }
+}
+
+// Picking a queue's items by their sizes is the same as picking their ids by `is_due`.
+proof fn due_items_have_due_ids<Request: Owned, Destination: Owned + Key, Id: Owned + Key>(
+  queue: Queue<Request, Id>,
+  destination: Destination,
+  items: [Item<Request, Id>],
+  ids: [Id],
+) {
+  require items.size == ids.size
+  require every at, item in items { item.id == ids[at] and queue.holds(item) }
+
+  claim items
+      .filter(item => item.size <= queue.limits.max_size)
+      .map(item => Address { destination, id: item.id })
+    == ids.filter(id => queue.is_due(id)).map(id => Address { destination, id })
+
+  if not ids.is_empty() {
+    due_items_have_due_ids(queue, destination, items[..ids.size - 1], ids[..ids.size - 1])
+  }
+}
+
+// Once a plan's queues are in order, going through them is going by first appearance.
+proof fn ordered_plan_has_order_of_addresses<Request: Owned + Copy, Destination: Owned + Copy + Key, Id: Owned + Copy + Key>(
+  ordered: Plan<Request, Destination, Id>,
+  plan: Plan<Request, Destination, Id>,
+) {
+  require ordered.is_part_of(plan), identical(ordered.addresses, plan.addresses)
+  require are_in_order(ordered.queues, ordered.addresses)
+
+  claim ordered.queues.keys()
+      .flat_map(destination => ordered.due_among(destination, ordered.ids_for(destination)))
+    == destinations_in(plan.addresses)
+      .flat_map(destination => plan.due_among(destination, ids_in(plan.addresses, destination)))
+
+  prove every address: Address<Destination, Id> { ordered.is_due(address) == plan.is_due(address) }
+  prove every destination in ordered.queues.keys() {
+    ordered.due_among(destination, ordered.ids_for(destination))
+      == plan.due_among(destination, ids_in(plan.addresses, destination))
+  } by {
+    prove ordered.ids_for(destination) == ids_in(plan.addresses, destination)
+    filter_same(
+      ordered.ids_for(destination),
+      id => ordered.is_due(Address { destination, id }),
+      id => plan.is_due(Address { destination, id }),
+    )
+  }
+
+  flat_map_same(
+    ordered.queues.keys(),
+    destination => ordered.due_among(destination, ordered.ids_for(destination)),
+    destinations_in(plan.addresses),
+    destination => plan.due_among(destination, ids_in(plan.addresses, destination)),
+  )
+}
+
 // The lemmas below ask that Request is a Key, so that it holds no Map or float of its own.
 
 // Equal plans give equal plans for the same positions.
