@@ -80,13 +80,14 @@ Time and memory grow in proportion to the requests and replies. The whole demo t
 - Shuffling the replies doesn't change the outcomes. That's proved for text values. Floats have the exceptions in NOTES.md.
 - `unexpected` has just the replies to what wasn't sent, and `conflicting` just those to requests in conflict.
 - The retry has just the unanswered positions, with the same requests, sizes and limits, and sends each of them once.
+- Two plans are equal just when they have the same destination and id in each position, with the same first request, size and limits.
 - Equal plans give the same batches in the same order, and equal reports for the same replies. That's proved for text values, and requests that hold no float or Map.
 - The package's own code never panics.
 
 The code is generic, and the proofs are checked for the types and functions that proved.stet, the demo and test/scale.stet give it. They take it that your four functions give the same answer each time.
 
 ## What's only tested
-Against a slow, plain model: `batch.requests()`, and which plans are equal. By examples and generated plans: which reports are equal, saving and reading back, and passing on your functions' failures. test/scale.stet runs 200,000 requests in the worst shapes that we know of.
+Against a slow, plain model: `batch.requests()`. By examples and generated plans: which reports are equal, saving and reading back, and passing on your functions' failures. test/scale.stet runs 200,000 requests in the worst shapes that we know of.
 
 test/separate_project.sh runs the example above and all of tests/ from a project that imports the package. test/upgrade.sh checks that a program which saved plans with the first version can take this one.
 

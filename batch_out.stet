@@ -45,6 +45,12 @@ pub type Plan<Request: Owned + Copy, Destination: Owned + Copy + Key, Id: Owned 
 // A saved plan may hold an empty queue, for a destination that it doesn't use. That doesn't count.
 Plan<Request: Equal, Destination, Id> is Equal {
   fn equals(self, other: Self) -> Bool {
+    claim result
+      == (@addresses == other.addresses and every address in @addresses {
+        other.entry_for(address) == @entry_for(address)
+          and other.limits_for(address.destination) == @limits_for(address.destination)
+      })
+
     @addresses == other.addresses
       and @queues.all(
         (destination, queue) => queue.entries.is_empty() or other.queues.get(destination) == queue
@@ -256,6 +262,16 @@ fn Plan.sends(self, address: Address<Destination, Id>) -> Bool {
 // Whether this is one of the plan's requests, and is within its destination's size limit.
 pub spec fn Plan.is_due(self, address: Address<Destination, Id>) -> Bool {
   @queues.get(address.destination) is some(queue) and queue.is_due(address.id)
+}
+
+// The request that stands for this address, and its size.
+pub spec fn Plan.entry_for(self, address: Address<Destination, Id>) -> (Request, Amount)? {
+  entry = try (try @queues.get(address.destination)).entries.get(address.id)
+  (entry.request, entry.size)
+}
+
+pub spec fn Plan.limits_for(self, destination: Destination) -> Limits? {
+  (try @queues.get(destination)).limits
 }
 
 // Whether all of this plan's requests, sizes and limits are the same in the other.

@@ -8,6 +8,14 @@ import ./batch_out {
 pub data Lookup { service: Text, id: Int, size: Amount, note: Text }
 
 pub fn plan_of(lookups: [Lookup], limits: Map<Text, Limits>) -> Plan<Lookup, Text, Int> {
+  claim result.addresses.size == lookups.size
+  claim every at, lookup in lookups {
+    result.addresses[at] == address_of(lookup)
+      and result.entry_for(address_of(lookup))
+        == (first_like(lookups, lookup), first_like(lookups, lookup).size)
+      and result.limits_for(lookup.service) == limits_in(limits, lookup.service)
+  }
+
   Plan(
     lookups,
     identity: lookup => lookup.id,
@@ -40,6 +48,20 @@ pub proof fn retry_asks_for_what_is_missing(
     == if plan.reassemble(replies).outcomes[at] is :unanswered { 1 } else { 0 }
 }
 
+// Two lists make equal plans just when each position has the same first request and limits.
+pub proof fn equal_plans_are_for_the_same_requests(
+  a: [Lookup],
+  a_limits: Map<Text, Limits>,
+  b: [Lookup],
+  b_limits: Map<Text, Limits>,
+) {
+  claim (plan_of(a, a_limits) == plan_of(b, b_limits))
+    == (a.size == b.size and every at in 0..a.size {
+      first_like(a, a[at]) == first_like(b, b[at])
+        and limits_in(a_limits, a[at].service) == limits_in(b_limits, b[at].service)
+    })
+}
+
 // However two plans were made, if they're equal then they do the same.
 pub proof fn equal_plans_act_alike(
   a: Plan<Lookup, Text, Int>,
@@ -64,4 +86,17 @@ pub fn float_outcomes(
   replies: [Reply<Text, Int, F64>],
 ) -> List<Outcome<F64>> {
   plan.reassemble(replies).outcomes
+}
+
+// The first of the lookups that this one repeats, which may be itself.
+spec fn first_like(lookups: [Lookup], lookup: Lookup) -> Lookup {
+  lookups.first_where(other => address_of(other) == address_of(lookup)) else lookup
+}
+
+spec fn address_of(lookup: Lookup) -> Address<Text, Int> {
+  Address { destination: lookup.service, id: lookup.id }
+}
+
+spec fn limits_in(limits: Map<Text, Limits>, service: Text) -> Limits {
+  limits.get(service) else Limits {}
 }
