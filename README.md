@@ -82,12 +82,13 @@ Time and memory grow in proportion to the requests and replies. The whole demo t
 - The retry has just the unanswered positions, with the same requests, sizes and limits, and sends each of them once.
 - Two plans are equal just when they have the same destination and id in each position, with the same first request, size and limits.
 - Equal plans give the same batches in the same order, and equal reports for the same replies. That's proved for text values, and requests that hold no float or Map.
+- A saved plan is refused just when its parts don't agree, which is never so for one that you wrote, and the plan that's read equals the original. The proof is in two halves, from a plan to its `SavedPlan` and back, and from that to JSON or bytes and back.
 - The package's own code never panics.
 
 The code is generic, and the proofs are checked for the types and functions that proved.stet, the demo and test/scale.stet give it. They take it that your four functions give the same answer each time.
 
 ## What's only tested
-Against a slow, plain model: `batch.requests()`. By examples and generated plans: which reports are equal, saving and reading back, and passing on your functions' failures. test/scale.stet runs 200,000 requests in the worst shapes that we know of.
+Against a slow, plain model: `batch.requests()`. By examples and generated plans: which reports are equal, that a format joins the two halves of saving, and passing on your functions' failures. test/scale.stet runs 200,000 requests in the worst shapes that we know of.
 
 test/separate_project.sh runs the example above and all of tests/ from a project that imports the package. test/upgrade.sh checks that a program which saved plans with the first version can take this one.
 

@@ -1,11 +1,15 @@
 // This file is only here for its proofs. A generic function is proved for the types and closures
 // that the package gives it, so these calls supply some.
 import ./batch_out {
-  Address, Amount, Limits, Outcome, Plan, Reply, equal_plans_have_equal_batches, parts_are_equal,
-  times_sent,
+  Address, Amount, Limits, Outcome, Plan, Reply, SavedPlan, equal_plans_have_equal_batches,
+  parts_are_equal, times_sent,
 }
+import bytes { Bytes }
+import json { Json }
 
-pub data Lookup { service: Text, id: Int, size: Amount, note: Text }
+pub data Lookup is Json, Bytes { service: Text, id: Int, size: Amount, note: Text }
+
+pub type Saved = SavedPlan<Lookup, Text, Int>
 
 pub fn plan_of(lookups: [Lookup], limits: Map<Text, Limits>) -> Plan<Lookup, Text, Int> {
   claim result.addresses.size == lookups.size
@@ -78,6 +82,22 @@ pub proof fn equal_plans_act_alike(
   prove a.reassemble(replies).outcomes == b.reassemble(replies).outcomes
   prove a.reassemble(replies).retry.addresses == b.reassemble(replies).retry.addresses
   parts_are_equal(a.reassemble(replies).retry, a, b.reassemble(replies).retry, b)
+}
+
+// A format writes a plan as its stand-in. These two laws are the halves of a round trip, since the
+// prover can't follow a format through a stand-in like this one.
+pub proof fn stand_ins_read_back(saved: Saved) {
+  claim json.try_decode<Saved>(json.encode(saved)) == saved
+  claim bytes.try_decode<Saved>(bytes.encode(saved)) == saved
+}
+
+// `==` ignores the order of Maps, so this also covers a store that has reordered them.
+pub proof fn no_plan_is_refused_or_changed(plan: Plan<Lookup, Text, Int>, saved: Saved) {
+  require saved == plan.stand_in()
+
+  claim Plan<Lookup, Text, Int>.from_stand_in(saved) is some(loaded)
+    and loaded == plan
+    and plan == loaded
 }
 
 // The claims are also checked for floats, where a value may not equal itself.

@@ -19,6 +19,9 @@ pub Plan<Request, Destination, Id> is StandIn {
   fn from_stand_in(
     take saved: SavedPlan<Request, Destination, Id>,
   ) -> Plan<Request, Destination, Id>? {
+    claim (result is not none) == (old saved).is_sound()
+    claim if result is some(plan) { identical(plan.stand_in(), old saved) }
+
     SavedPlan { addresses, queues } = take saved
     for address in addresses {
       if not (try queues.get(address.destination)).entries.has(address.id) { return none }
@@ -35,3 +38,11 @@ pub Plan<Request, Destination, Id> is StandIn {
 
 pub SavedPlan<Request: Json, Destination: Json, Id: Json> is Json
 pub SavedPlan<Request: Bytes<For>, Destination: Bytes<For>, Id: Bytes<For>> is Bytes
+
+// Whether the queues hold every request, and nothing else.
+spec fn SavedPlan.is_sound(self) -> Bool {
+  (every address in @addresses { has_entry(@queues, address) })
+    and every destination, queue in @queues {
+      every id, _ in queue.entries { @addresses.has(Address { destination, id }) }
+    }
+}
