@@ -16,6 +16,7 @@
 - A reply to a request that was too large is unexpected, and the request stays too large.
 - A reply that's unexpected is listed each time that it comes, and is never a conflict.
 - Values are compared with `==`. So two replies of NaN are a conflict, and of 0.0 and -0.0 the first one given is the answer.
+- A value's own `==` has to be symmetric and transitive. Each reply is compared with the first, so with one that means "near enough", their order can decide whether there's a conflict.
 - Plans compare their requests with `==` too. So a plan with a NaN in one of its first requests equals no plan, not even itself.
 - Sizes can't be negative, and `max_count` is at least 1. The types rule anything else out.
 - A limit that's left out is the largest Int, so a batch's size always fits in one.

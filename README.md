@@ -77,7 +77,7 @@ Time and memory grow in proportion to the requests and replies. The whole demo t
 - Destinations, and the requests for each, are sent in the order that they first appear.
 - No batch ends early: if another follows for the same destination, its first request wouldn't have fitted.
 - There's one outcome for each request, in its position. For one that was sent, it's a conflict if two of its replies differ, unanswered if it has none, and otherwise their value. The rest are too large.
-- Shuffling the replies doesn't change the outcomes. That's proved for text values. Floats have the exceptions in NOTES.md.
+- Shuffling the replies doesn't change the outcomes. That's proved for text, floats, a variant that holds a record, a list and a Map, and a type with its own `==`. Of several answers that are equal, such as 0.0 and -0.0, you may get another one.
 - `unexpected` has just the replies to what wasn't sent, and `conflicting` just those to requests in conflict.
 - The retry has just the unanswered positions, with the same requests, sizes and limits, and sends each of them once.
 - Two plans are equal just when they have the same destination and id in each position, with the same first request, size and limits.

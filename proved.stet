@@ -1,13 +1,23 @@
 // This file is only here for its proofs. A generic function is proved for the types and closures
 // that the package gives it, so these calls supply some.
 import ./batch_out {
-  Address, Amount, Limits, Outcome, Plan, Reply, SavedPlan, equal_plans_have_equal_batches,
-  parts_are_equal, times_sent,
+  Address, Amount, Limits, Outcome, Plan, Reply, SavedPlan, are_alike, order_is_ignored,
+  equal_plans_have_equal_batches, parts_are_equal, times_sent,
 }
 import bytes { Bytes }
 import json { Json }
 
 pub data Lookup is Json, Bytes { service: Text, id: Int, size: Amount, note: Text }
+
+pub type Found = missing | found(Product)
+pub data Product { name: Text, price: F64?, tags: List<Text>, stock: Map<Text, Int> }
+
+// A value with an `==` of its own, which leaves out a field.
+pub type Cached { value: Int, age: Int }
+
+Cached is Equal {
+  fn equals(self, other: Self) -> Bool { @value == other.value }
+}
 
 pub type Saved = SavedPlan<Lookup, Text, Int>
 
@@ -38,6 +48,44 @@ pub proof fn order_of_replies_is_ignored(
   require is_permutation(replies, shuffled)
 
   claim plan.reassemble(replies).outcomes == plan.reassemble(shuffled).outcomes
+}
+
+// These three stand for the values whose `==` is looser than being identical. The answer may then
+// be another of several equal ones, such as 0.0 and -0.0.
+pub proof fn order_is_ignored_for_floats(
+  plan: Plan<Lookup, Text, Int>,
+  replies: [Reply<Text, Int, F64>],
+  shuffled: [Reply<Text, Int, F64>],
+) {
+  require is_permutation(replies, shuffled)
+
+  claim are_alike(plan.reassemble(replies).outcomes, plan.reassemble(shuffled).outcomes)
+
+  order_is_ignored(plan, replies, shuffled)
+}
+
+pub proof fn order_is_ignored_for_compound_values(
+  plan: Plan<Lookup, Text, Int>,
+  replies: [Reply<Text, Int, Found>],
+  shuffled: [Reply<Text, Int, Found>],
+) {
+  require is_permutation(replies, shuffled)
+
+  claim are_alike(plan.reassemble(replies).outcomes, plan.reassemble(shuffled).outcomes)
+
+  order_is_ignored(plan, replies, shuffled)
+}
+
+pub proof fn order_is_ignored_for_custom_equality(
+  plan: Plan<Lookup, Text, Int>,
+  replies: [Reply<Text, Int, Cached>],
+  shuffled: [Reply<Text, Int, Cached>],
+) {
+  require is_permutation(replies, shuffled)
+
+  claim are_alike(plan.reassemble(replies).outcomes, plan.reassemble(shuffled).outcomes)
+
+  order_is_ignored(plan, replies, shuffled)
 }
 
 // A retry sends each unanswered request once, and repeats no call whose outcome is already known.

@@ -132,6 +132,11 @@ pub spec fn disagree<Destination: Owned + Key, Id: Owned + Key, Value: Owned + E
   }
 }
 
+// Whether each position has the same outcome. That's `==`, except that a NaN is like itself.
+pub spec fn are_alike<Value: Owned + Equal>(a: [Outcome<Value>], b: [Outcome<Value>]) -> Bool {
+  a.size == b.size and every at in 0..a.size { a[at] == b[at] or identical(a[at], b[at]) }
+}
+
 pub spec fn Reply.is_for<Destination: Key, Id: Key, Value>(
   self,
   address: Address<Destination, Id>,

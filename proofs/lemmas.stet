@@ -88,6 +88,44 @@ proof fn ordered_plan_has_order_of_addresses<Request: Owned + Copy, Destination:
   )
 }
 
+// This holds for any value whose `==` doesn't depend on which side is which.
+internal proof fn order_is_ignored<Request: Owned + Copy, Destination: Owned + Copy + Key, Id: Owned + Copy + Key, Value: Owned + Copy + Equal>(
+  plan: Plan<Request, Destination, Id>,
+  replies: [Reply<Destination, Id, Value>],
+  shuffled: [Reply<Destination, Id, Value>],
+) {
+  require is_permutation(replies, shuffled)
+
+  claim are_alike(plan.reassemble(replies).outcomes, plan.reassemble(shuffled).outcomes)
+
+  spec a = plan.reassemble(replies).outcomes
+  spec b = plan.reassemble(shuffled).outcomes
+  prove every at, address in plan.addresses { a[at] == b[at] or identical(a[at], b[at]) } by {
+    if plan.is_due(address) { outcomes_are_alike(a[at], replies, b[at], shuffled, address) }
+  }
+}
+
+proof fn outcomes_are_alike<Destination: Owned + Key, Id: Owned + Key, Value: Owned + Equal>(
+  a: Outcome<Value>,
+  replies: [Reply<Destination, Id, Value>],
+  b: Outcome<Value>,
+  shuffled: [Reply<Destination, Id, Value>],
+  address: Address<Destination, Id>,
+) {
+  require is_permutation(replies, shuffled)
+  require follows_from(a, replies, address), follows_from(b, shuffled, address)
+
+  claim a == b or identical(a, b)
+
+  permutation_has_same_items(replies, shuffled)
+  permutation_all_pairs(
+    replies,
+    shuffled,
+    (x, y) => not (x.is_for(address) and y.is_for(address) and x.value != y.value),
+  )
+  prove disagree(replies, address) == disagree(shuffled, address)
+}
+
 // The lemmas below ask that Request is a Key, so that it holds no Map or float of its own.
 
 // Equal plans give equal plans for the same positions.

@@ -53,3 +53,19 @@ test "a large answer can be shared among its repeats" {
   report = plan.reassemble([Reply { destination: Service.users, id: 1, value: page }])
   expect report.outcomes.count(outcome => outcome is :answered(_)) == 10_000
 }
+
+test "of replies that are equal but not identical, the first is the answer" {
+  zeros: List<F64> = each([0.0, -0.0], [-0.0, 0.0])
+  replies = zeros.map(value => Reply { destination: Service.users, id: 1, value })
+  expect plan_of([user(1)]).reassemble(replies).outcomes[0] is :answered(zero)
+    and zero.bits() == zeros[0].bits()
+}
+
+test "Maps with the same entries in different orders aren't a conflict" {
+  stocks: List<Map<Text, Int>> = [
+    Map.of_pairs([("tea", 1), ("jam", 2)]),
+    Map.of_pairs([("jam", 2), ("tea", 1)]),
+  ]
+  replies = stocks.map(value => Reply { destination: Service.users, id: 1, value })
+  expect plan_of([user(1)]).reassemble(replies).outcomes == [:answered(stocks[0])]
+}
