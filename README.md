@@ -88,7 +88,7 @@ Time and memory grow in proportion to the requests and replies. The whole demo t
 The code is generic, and the proofs are checked for the types and functions that proved.stet, the demo and test/scale.stet give it. They take it that your four functions give the same answer each time.
 
 ## What's only tested
-Against a slow, plain model: `batch.requests()`. By examples and generated plans: which reports are equal, that a format joins the two halves of saving, and passing on your functions' failures. test/scale.stet runs 200,000 requests in the worst shapes that we know of.
+By examples and generated plans: which reports are equal, that a format joins the two halves of saving, and passing on your functions' failures. test/scale.stet runs 200,000 requests in the worst shapes that we know of.
 
 test/separate_project.sh runs the example above and all of tests/ from a project that imports the package. test/upgrade.sh checks that a program which saved plans with the first version can take this one.
 

@@ -188,7 +188,11 @@ pub fn Plan.too_large(self) -> List<Address<Destination, Id>> {
 }
 
 // Whether there are no requests. If a report's `retry` is empty, there's nothing left to ask.
-pub fn Plan.is_empty(self) -> Bool { @addresses.is_empty() }
+pub fn Plan.is_empty(self) -> Bool {
+  claim result == (@addresses.size == 0)
+
+  @addresses.is_empty()
+}
 
 // A plan for some of this one's positions, with the same requests, sizes and limits. Its queues are
 // in the order of those positions.

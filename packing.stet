@@ -19,6 +19,9 @@ pub data Batch<Request: Owned, Destination: Owned, Id: Owned> {
 }
 
 pub fn Batch.requests<Request: Copy, Destination, Id>(self) -> List<Request> {
+  claim result.size == @items.size
+    and every at, item in @items { identical(result[at], item.request) }
+
   @items.map(item => item.request)
 }
 

@@ -39,6 +39,60 @@ pub fn plan_of(lookups: [Lookup], limits: Map<Text, Limits>) -> Plan<Lookup, Tex
   )
 }
 
+// The next three laws are about the caller's own list and limits, and not what a plan keeps of
+// them.
+
+// No service is sent more than it accepts, or a request that the caller didn't make of it.
+pub proof fn no_call_is_too_much(lookups: [Lookup], limits: Map<Text, Limits>, at: Size) {
+  require at < plan_of(lookups, limits).batches().size
+
+  spec batch = plan_of(lookups, limits).batches()[at]
+  spec accepted = limits_in(limits, batch.destination)
+
+  claim 1 <= batch.requests().size <= accepted.max_count
+  claim batch.requests().sum(lookup => lookup.size) <= accepted.max_size
+  claim every lookup in batch.requests() {
+    lookup.service == batch.destination
+      and lookups.has(lookup)
+      and lookup == first_like(lookups, lookup)
+  }
+}
+
+// No request is lost, sent twice, or given up on while it would fit.
+pub proof fn each_request_is_sent_once_or_reported(
+  lookups: [Lookup],
+  limits: Map<Text, Limits>,
+  at: Size,
+) {
+  require at < lookups.size
+
+  spec plan = plan_of(lookups, limits)
+  spec fits =
+    first_like(lookups, lookups[at]).size <= limits_in(limits, lookups[at].service).max_size
+
+  claim times_sent(plan.batches(), address_of(lookups[at])) == if fits { 1 } else { 0 }
+  claim plan.too_large().has(address_of(lookups[at])) == not fits
+}
+
+// Nobody gets another request's answer, or one that any reply contradicts.
+pub proof fn answers_are_their_own(
+  lookups: [Lookup],
+  limits: Map<Text, Limits>,
+  replies: [Reply<Text, Int, Text>],
+  at: Size,
+) {
+  require at < lookups.size
+
+  claim if plan_of(lookups, limits).reassemble(replies).outcomes[at] is :answered(value) {
+    replies.has(Reply { destination: lookups[at].service, id: lookups[at].id, value })
+      and every reply in replies {
+        if reply.destination == lookups[at].service and reply.id == lookups[at].id {
+          reply.value == value
+        }
+      }
+  }
+}
+
 // However the replies are shuffled, each request has the same outcome.
 pub proof fn order_of_replies_is_ignored(
   plan: Plan<Lookup, Text, Int>,
