@@ -140,6 +140,7 @@ pub fn Plan.batches(self) -> List<Batch<Request, Destination, Id>> {
 
   // Narrowing to every position puts the queues in order.
   ordered = @narrowed_to(@addresses)
+  prove every address: Address<Destination, Id> { ordered.is_due(address) == @is_due(address) }
   proof ordered_plan_has_order_of_addresses(ordered, self)
   ordered.batches_as_queued()
 }
@@ -209,6 +210,16 @@ fn Plan.narrowed_to(
   var queues = Map<Destination, Queue<Request, Id>>()
   for at, address in addresses {
     invariant are_in_order(queues, addresses[..at])
+    invariant every done in addresses[..at] { has_entry(queues, done) }
+    invariant every destination, queue in queues {
+      @queues.get(destination) is some(other)
+        and queue.limits == other.limits
+        and not queue.entries.is_empty()
+        and every id, entry in queue.entries {
+          identical(other.entries.get(id), some(entry))
+            and addresses.has(Address { destination, id })
+        }
+    }
 
     whole = @queues[address.destination]
     edit queue =

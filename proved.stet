@@ -56,6 +56,8 @@ pub proof fn no_call_is_too_much(lookups: [Lookup], limits: Map<Text, Limits>, a
       and lookups.has(lookup)
       and lookup == first_like(lookups, lookup)
   }
+
+  prove every i, item in batch.items { batch.requests()[i].size == item.size }
 }
 
 // No request is lost, sent twice, or given up on while it would fit.
@@ -152,6 +154,11 @@ pub proof fn retry_asks_for_what_is_missing(
 
   claim times_sent(plan.reassemble(replies).retry.batches(), plan.addresses[at])
     == if plan.reassemble(replies).outcomes[at] is :unanswered { 1 } else { 0 }
+
+  spec report = plan.reassemble(replies)
+  spec address = plan.addresses[at]
+  prove report.retry.addresses.has(address) == (report.outcomes[at] is :unanswered)
+  prove report.retry.is_due(address) == report.retry.addresses.has(address)
 }
 
 // Two lists make equal plans just when each position has the same first request and limits.

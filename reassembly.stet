@@ -60,6 +60,27 @@ pub fn Plan.reassemble<Request, Destination, Id, Value: Owned + Copy + Equal>(
   unanswered = @addresses.filter(
     address => @sends(address) and (heard.get(address) else :unanswered) is :unanswered
   )
+
+  // Importers prove this function again for their own types, and these steps keep that quick.
+  proof {
+    prove every address in @addresses {
+      ((heard.get(address) else :unanswered) is :unanswered)
+        == not replies.any(reply => reply.is_for(address))
+    }
+
+    filter_same(
+      @addresses,
+      address => @sends(address) and (heard.get(address) else :unanswered) is :unanswered,
+      address => @is_due(address) and not replies.any(reply => reply.is_for(address)),
+    )
+
+    filter_same(
+      replies,
+      reply => @sends(reply.address()) and heard.get(reply.address()) is some(:conflict),
+      reply => @is_due(reply.address()) and disagree(replies, reply.address()),
+    )
+  }
+
   Report {
     outcomes,
     unexpected: replies.filter(reply => not @sends(reply.address())),
@@ -82,6 +103,10 @@ fn tally<Destination: Owned + Copy + Key, Id: Owned + Copy + Key, Value: Owned +
 ) -> Map<Address<Destination, Id>, Outcome<Value>> {
   claim every address: Address<Destination, Id> {
     follows_from(result.get(address) else :unanswered, replies, address)
+  }
+
+  claim every address: Address<Destination, Id> {
+    (result.get(address) is some(:conflict)) == disagree(replies, address)
   }
 
   var heard = Map<Address<Destination, Id>, Outcome<Value>>()
