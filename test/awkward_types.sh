@@ -1,0 +1,54 @@
+#!/bin/sh
+# Because of `must not panic`, a user's release proves some of the package's claims for their own
+# types and functions. It has to be released even if those can't be proved, as here.
+set -eu
+
+package=$PWD
+project=$(mktemp -d)
+trap 'rm -rf "$project"' EXIT
+cd "$project"
+
+head -n 1 "$package/package.stet" > package.stet
+stet add "$package" local/batch_out
+
+mkdir src
+cat > src/main.stet <<'END'
+import local/batch_out { Limits, Plan, Reply }
+
+type Query = word(Text) | both(List<Query>)
+data Search { query: Query, boost: F64, filters: Map<Text, Int> }
+
+// This `==` isn't transitive, so the claims about conflicts are false for it.
+type Roughly { hits: u8 }
+
+Roughly is Equal {
+  fn equals(self, other: Self) -> Bool { (Int(@hits) - Int(other.hits)).abs() <= 1 }
+}
+
+fn main() {
+  search = Search { query: :both([:word("tea")]), boost: 0.0 / 0.0, filters: Map() }
+  var measured = 0
+  plan = Plan(
+    [search, search],
+    identity: each_search => each_search.query,
+    destination: _ => Random.below(1),
+    size: _ => {
+      measured += 1
+      measured
+    },
+    // This has a guard that can't be proved.
+    limits: shard => Limits { max_count: 10 / (1 - shard) },
+  )
+
+  replies = plan.batches().map(
+    batch => Reply { destination: batch.destination, id: search.query, value: Roughly { hits: 7 } }
+  )
+  for outcome in plan.reassemble(replies).outcomes {
+    if outcome is :answered(found) { Console.print("{found.hits}") }
+  }
+}
+END
+
+stet release
+out/main > printed
+printf '%s\n' 7 7 | diff - printed
