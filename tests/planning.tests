@@ -1,4 +1,4 @@
-import batch_out { Address, Limits, Plan }
+import batch_out { Address, Amount, Limits, Plan }
 import ./helpers { Lookup, Service, calls, order, plan_of, user }
 
 test "no requests make no calls" {
@@ -75,4 +75,23 @@ fn plan_pages(pages: [Text]) -> Plan<Text, Text, Text> {
 test "a failure in one of the caller's functions is passed back" {
   expect plan_pages(["wiki/a", "wiki/b"]).batches().size == 1
   expect plan_pages(["wiki/a", "blog/b"]) fails UnknownHost { name: "blog" }
+}
+
+data Refused { step: Text }
+
+fn unless_refused(step: Str, refused: Str, n: Amount) -> Amount {
+  if step == refused and n == 2 { fail Refused { step } }
+  n
+}
+
+test "any of the four functions can fail, even after other requests have been planned" {
+  refused = each("identity", "destination", "size", "limits")
+  numbers: List<Amount> = [1, 2, 3]
+  expect Plan(
+    numbers,
+    identity: n => unless_refused("identity", refused, n),
+    destination: n => unless_refused("destination", refused, n),
+    size: n => unless_refused("size", refused, n),
+    limits: n => Limits { max_size: unless_refused("limits", refused, n) },
+  ) fails Refused(failure) and failure.step == refused
 }
