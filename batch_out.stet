@@ -249,8 +249,12 @@ fn Queue.batches<Request: Copy, Id: Copy, Destination: Owned + Copy + Key>(
     == @entries.keys().filter(id => @is_due(id)).map(id => Address { destination, id })
 
   items = @entries.map((id, entry) => Item { id, request: entry.request, size: entry.size })
-  prove every item in items { @holds(item) }
   batches = packing.pack(destination, items, @limits)
+
+  // `pack` speaks of items, so these say what the items are in terms of the queue.
+  prove every item in items { @holds(item) }
+
+  // Each id that's due has one item that fits.
   prove every id: Id {
     items.count(item => item.id == id and item.size <= @limits.max_size)
       == if @is_due(id) { 1 } else { 0 }

@@ -157,6 +157,8 @@ pub proof fn retry_asks_for_what_is_missing(
 
   spec report = plan.reassemble(replies)
   spec address = plan.addresses[at]
+
+  // The retry lists just what's unanswered, and none of that is too large.
   prove report.retry.addresses.has(address) == (report.outcomes[at] is :unanswered)
   prove report.retry.is_due(address) == report.retry.addresses.has(address)
 }

@@ -67,25 +67,16 @@ proof fn ordered_plan_has_order_of_addresses<Request: Owned + Copy, Destination:
     == destinations_in(plan.addresses)
       .flat_map(destination => plan.due_among(destination, ids_in(plan.addresses, destination)))
 
-  prove every address: Address<Destination, Id> { ordered.is_due(address) == plan.is_due(address) }
   prove every destination in ordered.queues.keys() {
     ordered.due_among(destination, ordered.ids_for(destination))
       == plan.due_among(destination, ids_in(plan.addresses, destination))
   } by {
-    prove ordered.ids_for(destination) == ids_in(plan.addresses, destination)
     filter_same(
       ordered.ids_for(destination),
       id => ordered.is_due(Address { destination, id }),
       id => plan.is_due(Address { destination, id }),
     )
   }
-
-  flat_map_same(
-    ordered.queues.keys(),
-    destination => ordered.due_among(destination, ordered.ids_for(destination)),
-    destinations_in(plan.addresses),
-    destination => plan.due_among(destination, ids_in(plan.addresses, destination)),
-  )
 }
 
 // This holds for any value whose `==` doesn't depend on which side is which.
@@ -153,11 +144,7 @@ internal proof fn parts_are_equal<Request: Owned + Copy + Key, Destination: Owne
         prove a_part.addresses.has(Address { destination, id })
       }
 
-      prove every id, _ in b_part.queues[destination].entries { queue.entries.has(id) } by {
-        prove b_part.addresses.has(Address { destination, id })
-      }
-
-      prove queue.entries == b_part.queues[destination].entries
+      prove every id, _ in b_part.queues[destination].entries { queue.entries.has(id) }
     }
   }
 }
@@ -201,6 +188,7 @@ internal proof fn equal_plans_have_equal_batches<Request: Owned + Copy + Key, De
 
   claim a.batches() == b.batches()
 
+  // Putting equal plans in order leaves them equal, and so makes them identical.
   parts_are_equal(a.narrowed_to(a.addresses), a, b.narrowed_to(b.addresses), b)
   ordered_plans_are_identical(a.narrowed_to(a.addresses), b.narrowed_to(b.addresses))
 }
