@@ -11,6 +11,7 @@
 8. Whatever README.md says that I can do with the package, I can do from a separate project that imports it.
 9. Equal plans give the same batches in the same order, and the same report for the same replies.
 10. A plan that's read back equals the original and behaves like it, even if a store has sorted its JSON's members. Plans that an earlier version saved still open.
+11. No request, reply or saved plan makes the package's own code panic, unless it's a recursive value that's too deep to compare.
 
 ## Other rules
 - A reply to a request that was too large is unexpected, and the request stays too large.

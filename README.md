@@ -75,21 +75,31 @@ Time and memory grow in proportion to the requests and replies. The whole demo t
 - Of a request's repeats, the first is the one that's measured and sent.
 - No batch is empty, or is over its destination's count or size.
 - Destinations, and the requests for each, are sent in the order that they first appear.
-- No batch ends early: if another follows for the same destination, its first request wouldn't have fitted.
+- No batch ends early. If another follows for the same destination, its first request wouldn't have fitted.
 - There's one outcome for each request, in its position. For one that was sent, it's a conflict if two of its replies differ, unanswered if it has none, and otherwise their value. The rest are too large.
-- Shuffling the replies doesn't change the outcomes. That's proved for text, floats, a variant that holds a record, a list and a Map, and a type with its own `==`. Of several answers that are equal, such as 0.0 and -0.0, you may get another one.
+- Shuffling the replies doesn't change the outcomes, except that of several equal answers, such as 0.0 and -0.0, you may get another one.
 - `unexpected` has just the replies to what wasn't sent, and `conflicting` just those to requests in conflict.
 - The retry has just the unanswered positions, with the same requests, sizes and limits, and sends each of them once.
 - Two plans are equal just when they have the same destination and id in each position, with the same first request, size and limits.
-- Equal plans give the same batches in the same order, and equal reports for the same replies. That's proved for text values, and requests that hold no float or Map.
-- A saved plan is refused just when its parts don't agree, which is never so for one that you wrote, and the plan that's read equals the original. The proof is in two halves, from a plan to its `SavedPlan` and back, and from that to JSON or bytes and back.
-- The package's own code never panics.
+- Equal plans give the same batches in the same order, and equal reports for the same replies.
+- A plan's saved form, a `SavedPlan`, is never refused and gives an equal plan, whatever order its Maps come back in. A `SavedPlan` that's written as JSON or bytes reads back equal. One whose parts don't agree is always refused.
+- The package's own code doesn't panic.
 
-The code is generic, and the proofs are checked for the types and functions that proved.stet, the demo and test/scale.stet give it. They take it that your four functions give the same answer each time.
+### Where the proofs stop
+- **Types.** The code is generic, and the proofs are checked for the types and functions that proved.stet, the demo and test/scale.stet give it. Shuffling is proved for text, floats, a variant that holds a record, a list and a Map, and a type with its own `==`. That equal plans act alike is proved for text values. That, which plans are equal, and saving are proved for requests that hold no float or Map. NOTES.md says what a NaN or an inexact `==` does.
+- **Your four functions** are taken to give the same answer each time. They can still panic, and so can your own `==`, or comparing a recursive value that's too deep for the stack.
+- **Saving** is proved in two halves, from a plan to its `SavedPlan` and back, and from that to JSON or bytes and back. The prover didn't follow a format through both at once.
+- **Maps.** That equal plans act alike assumes that no code can see how a Map is hashed.
+
+To rule out panics, `stet add` proves some of these claims again, which takes about 15 seconds the first time. Your first release also does so for your own types, in about as long.
 
 ## What's only tested
-By examples and generated plans: which reports are equal, that a format joins the two halves of saving, and passing on your functions' failures. test/scale.stet runs 200,000 requests in the worst shapes that we know of.
+- That JSON and bytes join the two halves of saving, that sorting a JSON text's members only reorders Maps, and that plans from the first version still open. test/upgrade.sh checks that a program which saved plans with that version can take this one.
+- Which reports are equal, and which of several equal replies is the answer.
+- That your functions' failures are passed on, and that sizes and limits aren't asked for twice.
+- Time. test/scale.stet runs 200,000 requests in the worst shapes that we know of.
+- Use from another project. test/separate_project.sh checks that `stet add` warns of no panics, and runs the example above and all of tests/ from there. test/awkward_types.sh releases a program with recursive ids, a NaN, an inexact `==` and functions that have effects.
 
-test/separate_project.sh runs the example above and all of tests/ from a project that imports the package. test/upgrade.sh checks that a program which saved plans with the first version can take this one.
+tests/model.tests also compares batches, reports, retries and `==` with a slow, plain model.
 
-When a saved plan is read, it's checked at run time that its parts agree, and it's refused if they don't.
+When a saved plan is read, it's checked at run time that its parts agree, and that its sizes and limits are in range.
