@@ -74,6 +74,7 @@ Time and memory grow in proportion to the requests and replies. The whole demo t
 - Each distinct request is in exactly one batch, for its own destination, or else it's listed once as too large, which happens just when its size is over the limit. Nothing else is in a batch.
 - Of a request's repeats, the first is the one that's measured and sent.
 - No batch is empty, or is over its destination's count or size.
+- A limit that's left out has room for any number of requests, or for a request of any size.
 - Destinations, and the requests for each, are sent in the order that they first appear.
 - No batch ends early. If another follows for the same destination, its first request wouldn't have fitted.
 - There's one outcome for each request, in its position. For one that was sent, it's a conflict if two of its replies differ, unanswered if it has none, and otherwise their value. The rest are too large.

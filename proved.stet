@@ -95,6 +95,13 @@ pub proof fn answers_are_their_own(
   }
 }
 
+// The other laws take `Limits {}` as they find it. This says that a limit which is left out has
+// room for any list and any request.
+pub proof fn limits_that_are_left_out_refuse_nothing(lookups: [Lookup], size: Amount) {
+  claim lookups.size <= Limits {}.max_count
+  claim size <= Limits {}.max_size
+}
+
 // However the replies are shuffled, each request has the same outcome.
 pub proof fn order_of_replies_is_ignored(
   plan: Plan<Lookup, Text, Int>,

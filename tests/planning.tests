@@ -41,6 +41,13 @@ test "a request that's too large for its own destination is reported once, and i
   expect calls(plan) == [(:users, [2]), (:orders, [1])]
 }
 
+test "a limit that's left out ends no batch" {
+  numbers = List.filled_by(20_000, n => n)
+  limits = each(Limits {}, Limits { max_count: 20_000 }, Limits { max_size: 20_000_000_000_000 })
+  plan = Plan(numbers, n => n, _ => "shop", _ => 1_000_000_000, _ => limits)
+  expect plan.batches().map(batch => batch.items.size) == [20_000]
+}
+
 test "sizes and limits aren't asked for twice" {
   var measured = List<Int>(), asked = List<Service>()
   _ = Plan(
