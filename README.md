@@ -83,19 +83,20 @@ Time and memory grow in proportion to the requests and replies. The whole demo t
 - The retry has just the unanswered positions, with the same requests, sizes and limits, and sends each of them once.
 - Two plans are equal just when they have the same destination and id in each position, with the same first request, size and limits.
 - Equal plans give the same batches in the same order, and equal reports for the same replies.
+- A plan whose requests, destinations and ids are text reads back equal from its bytes.
 - A plan's saved form, a `SavedPlan`, is never refused and gives an equal plan, whatever order its Maps come back in. A `SavedPlan` that's written as JSON or bytes reads back equal. One whose parts don't agree is always refused.
 - The package's own code doesn't panic.
 
 ### Where the proofs stop
 - **Types.** The code is generic, and the proofs are checked for the types and functions that proved.stet, the demo and test/scale.stet give it. Shuffling is proved for text, floats, a variant that holds a record, a list and a Map, and a type with its own `==`. That equal plans act alike is proved for text values. That, which plans are equal, and saving are proved for requests that hold no float or Map. NOTES.md says what a NaN or an inexact `==` does.
 - **Your four functions** are taken to give the same answer each time. They can still panic, and so can your own `==`, or comparing a recursive value that's too deep for the stack.
-- **Saving** is proved in two halves, from a plan to its `SavedPlan` and back, and from that to JSON or bytes and back. The prover didn't follow a format through both at once.
+- **Saving** as JSON, or with requests that are records, is proved in two halves: from a plan to its `SavedPlan` and back, and from that to JSON or bytes and back. The prover doesn't follow those through both at once.
 - **Maps.** That equal plans act alike assumes that no code can see how a Map is hashed.
 
 To rule out panics, `stet add` proves some of these claims again, which takes about 15 seconds the first time. Your first release also does so for your own types, in about as long.
 
 ## What's only tested
-- That JSON and bytes join the two halves of saving, that sorting a JSON text's members only reorders Maps, and that plans from the first version still open. test/upgrade.sh checks that a program which saved plans with that version can take this one.
+- That a format joins the two halves of saving where they're proved apart, that sorting a JSON text's members only reorders Maps, and that plans from the first version still open. test/upgrade.sh checks that a program which saved plans with that version can take this one.
 - Which reports are equal, and which of several equal replies is the answer.
 - That your functions' failures are passed on, and that sizes and limits aren't asked for twice.
 - Time. test/scale.stet runs 200,000 requests in the worst shapes that we know of.

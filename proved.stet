@@ -202,8 +202,12 @@ pub proof fn equal_plans_act_alike(
   parts_are_equal(a.reassemble(replies).retry, a, b.reassemble(replies).retry, b)
 }
 
-// A format writes a plan as its stand-in. These two laws are the halves of a round trip, since the
-// prover can't follow a format through a stand-in like this one.
+pub proof fn plans_read_back_from_bytes(plan: Plan<Text, Text, Text>) {
+  claim bytes.try_decode<Plan<Text, Text, Text>>(bytes.encode(plan)) == plan
+}
+
+// A format writes a plan as its stand-in. The prover can't follow JSON through this one, or bytes
+// if a request is a record. So for those, these two laws are the halves of a round trip.
 pub proof fn stand_ins_read_back(saved: Saved) {
   claim json.try_decode<Saved>(json.encode(saved)) == saved
   claim bytes.try_decode<Saved>(bytes.encode(saved)) == saved
