@@ -84,7 +84,7 @@ Time and memory grow in proportion to the requests and replies. The whole demo t
 - Two plans are equal just when they have the same destination and id in each position, with the same first request, size and limits.
 - Equal plans give the same batches in the same order, and equal reports for the same replies.
 - A plan whose requests, destinations and ids are text reads back equal from its bytes.
-- A plan's saved form, a `SavedPlan`, is never refused and gives an equal plan, whatever order its Maps come back in. A `SavedPlan` that's written as JSON or bytes reads back equal. One whose parts don't agree is always refused.
+- A plan's saved form, a `SavedPlan`, is never refused and gives an equal plan, whatever order its Maps come back in. A `SavedPlan` that's written as JSON or bytes reads back equal. One that lists a position without its request, or a request without a position, is always refused.
 - The package's own code doesn't panic.
 
 ### Where the proofs stop
@@ -104,4 +104,4 @@ To rule out panics, `stet add` proves some of these claims again, which takes ab
 
 tests/model.tests also compares batches, reports, retries and `==` with a slow, plain model.
 
-When a saved plan is read, it's checked at run time that its parts agree, and that its sizes and limits are in range.
+When a saved plan is read, it's checked at run time that its positions and requests agree, and that its sizes and limits are in range. Your functions aren't saved, so a request, size or limit that has been edited is taken as it's found.

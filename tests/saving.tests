@@ -60,6 +60,15 @@ test "a saved plan whose parts don't agree is refused" {
   expect json.decode<LookupPlan>(damaged) fails json.Error { .. }
 }
 
+// If these were given defaults, a batch could be over its destination's limits.
+test "a saved plan that has lost a size or a destination's limits is refused" {
+  whole = saved(address, limits, entry)
+  expect json.decode<LookupPlan>(whole) == plan_of([user(1)])
+
+  damaged = each(whole.replace(`},"size":1`, "}"), whole.replace(`"limits":` + limits + ",", ""))
+  expect json.decode<LookupPlan>(damaged) fails json.Error { .. }
+}
+
 // Many stores do this. It matters for text destinations and ids, which are the names of members.
 fn with_sorted_members(text: Str) -> Text { json.sort_keys(text) else panic("it isn't JSON") }
 
