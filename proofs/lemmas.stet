@@ -79,7 +79,7 @@ proof fn ordered_plan_has_order_of_addresses<Request: Owned + Copy, Destination:
   }
 }
 
-// This holds for any value whose `==` doesn't depend on which side is which.
+// This needs an `==` that's symmetric, and the claims of `reassemble` need one that's transitive.
 internal proof fn order_is_ignored<Request: Owned + Copy, Destination: Owned + Copy + Key, Id: Owned + Copy + Key, Value: Owned + Copy + Equal>(
   plan: Plan<Request, Destination, Id>,
   replies: [Reply<Destination, Id, Value>],

@@ -69,3 +69,23 @@ test "Maps with the same entries in different orders aren't a conflict" {
   replies = stocks.map(value => Reply { destination: Service.users, id: 1, value })
   expect plan_of([user(1)]).reassemble(replies).outcomes == [:answered(stocks[0])]
 }
+
+// Its `==` isn't transitive: 2 equals 1 and 3, which differ.
+type Roughly { hits: Int where 0 <= it <= 3 }
+
+Roughly is Equal {
+  fn equals(self, other: Self) -> Bool { (@hits - other.hits).abs() <= 1 }
+}
+
+test "with an inexact `==`, the first reply is the answer just when it's near all the others" (
+  first: Roughly,
+  others: List<Roughly>,
+) {
+  replies = ([first] + others).map(value => Reply { destination: Service.users, id: 1, value })
+  outcome = plan_of([user(1)]).reassemble(replies).outcomes[0]
+  if others.all(other => other == first) {
+    expect outcome is :answered(value) and value.hits == first.hits
+  } else {
+    expect outcome is :conflict
+  }
+}
