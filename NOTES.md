@@ -2,6 +2,7 @@
 
 ## Open questions
 - **Do rules 4 and 5 have to hold for a value whose own `==` means "near enough"?** They don't now. If numbers within 1 are equal, the replies 2, 1, 3 give the answer 2, and 1, 2, 3 give a conflict. The alternative is to compare every pair of a request's replies, for all types. Then 200,000 copies of one reply would take about 50 seconds, where they now take milliseconds.
+- **Should a reply that holds a NaN be a conflict when it's delivered twice?** It is now, so its answer is lost and isn't retried. Generic code has only `==`, which can't tell that from two replies that really differ. The alternative is for `reassemble` to take an optional function that compares values.
 
 ## Rules that must always hold
 1. Each distinct request is in exactly one batch, for its own destination, or else it's reported as too large. Nothing else is sent.
@@ -19,8 +20,7 @@
 ## Other rules
 - A reply to a request that was too large is unexpected, and the request stays too large.
 - A reply that's unexpected is listed each time that it comes, and is never a conflict.
-- Values are compared with `==`. So two replies of NaN are a conflict, and of 0.0 and -0.0 the first one given is the answer.
+- Of replies that are equal but not identical, such as 0.0 and -0.0, the first one given is the answer.
 - For rules 4 and 5, a value's own `==` has to be symmetric and transitive.
-- Plans compare their requests with `==` too. So a plan with a NaN in one of its first requests equals no plan, not even itself.
 - Sizes can't be negative, and `max_count` is at least 1. The types rule anything else out.
 - A limit that's left out is the largest Int, so a batch's size always fits in one.

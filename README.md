@@ -65,6 +65,7 @@ This prints `tea costs 250`, `jam got no reply` and `tea costs 250`. demo/main.s
 - **Batches.** Destinations, and the requests for each, keep the order in which they first appear. A batch ends only when the next request doesn't fit. Requests aren't reordered to save calls.
 - **Replies.** Equal replies to one request are one answer, and any that differ make a conflict, which isn't retried. If a call fails, leave its replies out, and its requests are retried. If "not found" is a final answer, make it a value.
 - **Your own `==`.** Each reply is compared with the first one to its request. So if `==` means "near enough", an answer is near every reply, but their order can decide whether there's a conflict. To avoid that, round the values and compare them exactly.
+- **NaN** doesn't equal itself. So a reply that holds one is a conflict if it's delivered twice, and a plan with one in a first request equals no plan, even its own copy. Use `F64?` for a number that may be missing.
 - **Large values.** Each repeat gets its own copy of the answer. To share a large one, reply with `Frozen.of(value)`.
 - **Comparing.** If your request type has `==`, so do plans and reports. Two plans are equal just when they have the same destination and id in each position, the same first request and size for each distinct request, and the same limits for each destination that they use. Two reports are equal just when all their parts are.
 - **Saving.** A plan is plain data. You can copy it, and write it as JSON or bytes if your request, destination and id types allow that. Read back, it equals the original and makes the same calls in the same order, even if your store sorts the members of JSON objects.
@@ -89,7 +90,7 @@ Time and memory grow in proportion to the requests and replies. The whole demo t
 - The package's own code doesn't panic.
 
 ### Where the proofs stop
-- **Types.** The code is generic, and the proofs are checked for the types and functions that proved.stet, the demo and test/scale.stet give it. Shuffling is proved for text, floats, a variant that holds a record, a list and a Map, and a type whose own `==` leaves out a field. It and the rule for conflicts are false for an `==` that means "near enough". That equal plans act alike is proved for text values. That, which plans are equal, and saving are proved for requests that hold no float or Map. NOTES.md says what a NaN or an inexact `==` does.
+- **Types.** The code is generic, and the proofs are checked for the types and functions that proved.stet, the demo and test/scale.stet give it. Shuffling is proved for text, floats, a variant that holds a record, a list and a Map, and a type whose own `==` leaves out a field. It and the rule for conflicts are false for an `==` that means "near enough". That equal plans act alike is proved for text values. That, which plans are equal, and saving are proved for requests that hold no float or Map.
 - **Your four functions** are taken to give the same answer each time. They can still panic, and so can your own `==`, or comparing a recursive value that's too deep for the stack.
 - **Saving** as JSON, or with requests that are records, is proved in two halves: from a plan to its `SavedPlan` and back, and from that to JSON or bytes and back. The prover doesn't follow those through both at once.
 - **Maps.** That equal plans act alike assumes that no code can see how a Map is hashed.
@@ -98,7 +99,7 @@ To rule out panics, `stet add` proves some of these claims again, which takes ab
 
 ## What's only tested
 - That a format joins the two halves of saving where they're proved apart, that sorting a JSON text's members only reorders Maps, and that plans from the first version still open. test/upgrade.sh checks that a program which saved plans with that version can take this one.
-- Which reports are equal, which of several equal replies is the answer, and what an inexact `==` does.
+- Which reports are equal, which of several equal replies is the answer, and what a NaN or an inexact `==` does.
 - That your functions' failures are passed on, and that sizes and limits aren't asked for twice.
 - Time. test/scale.stet runs 200,000 requests in the worst shapes that we know of.
 - Use from another project. test/separate_project.sh checks that `stet add` warns of no panics, and runs the example above and all of tests/ from there. test/awkward_types.sh releases a program with recursive ids, a NaN, an inexact `==` and functions that have effects.

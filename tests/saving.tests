@@ -115,6 +115,13 @@ test "destinations keep their order, however the plan was saved" {
     == [("users", [2, 1]), ("users", [3]), ("orders", [10])]
 }
 
+test "a plan with a NaN in a request reads back and makes its calls, but equals no plan" {
+  plan = Plan([0.0 / 0.0], _ => 1, _ => "shop", _ => 1, _ => Limits {})
+  loaded = json.decode<Plan<F64, Text, Int>>(json.encode(plan))
+  expect loaded.batches().flat_map(batch => batch.requests()) is [request] and request.is_nan()
+  expect loaded != plan and plan != copy plan
+}
+
 test "text ids stay in their batches when a plan's members are sorted" {
   words: List<Text> = ["tea", "jam", "bread"]
   plan = Plan(words, word => word, _ => "shop", _ => 1, _ => Limits { max_count: 2 })
