@@ -1,6 +1,7 @@
 # Notes
 
 ## Open questions
+- **Does rule 10 cover a store that rounds large numbers?** It doesn't now. A limit that's left out is saved as 9223372036854775807, which JavaScript and `jq -S` (1.6) round up, and then the plan won't open. The alternative is `pub Limits is Json { omits_defaults = true }` in packing.stet, which doesn't write it. But programs that have saved plans would then stop building until they ran `stet accept` with `Plan:same`, and test/upgrade.sh forbids that.
 - **Do rules 4 and 5 have to hold for a value whose own `==` means "near enough"?** They don't now. If numbers within 1 are equal, the replies 2, 1, 3 give the answer 2, and 1, 2, 3 give a conflict. The alternative is to compare every pair of a request's replies, for all types. Then 200,000 copies of one reply would take about 50 seconds, where they now take milliseconds.
 - **Should a reply that holds a NaN be a conflict when it's delivered twice?** It is now, so its answer is lost and isn't retried. Generic code has only `==`, which can't tell that from two replies that really differ. The alternative is for `reassemble` to take an optional function that compares values.
 

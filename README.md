@@ -69,6 +69,7 @@ This prints `tea costs 250`, `jam got no reply` and `tea costs 250`. demo/main.s
 - **Large values.** Each repeat gets its own copy of the answer. To share a large one, reply with `Frozen.of(value)`.
 - **Comparing.** If your request type has `==`, so do plans and reports. Two plans are equal just when they have the same destination and id in each position, the same first request and size for each distinct request, and the same limits for each destination that they use. Two reports are equal just when all their parts are.
 - **Saving.** A plan is plain data. You can copy it, and write it as JSON or bytes if your request, destination and id types allow that. Read back, it equals the original and makes the same calls in the same order, even if your store sorts the members of JSON objects.
+- **Stores that round numbers.** A limit that's left out is saved as the largest Int. JavaScript and jq 1.6 round that, and the plan is then refused when it's read. If its JSON goes through such a tool, give both limits, and keep your numbers under 2^53.
 
 Time and memory grow in proportion to the requests and replies. The whole demo takes about 10 ms.
 

@@ -122,6 +122,12 @@ test "a plan with a NaN in a request reads back and makes its calls, but equals 
   expect loaded != plan and plan != copy plan
 }
 
+// JavaScript and jq 1.6 write the largest Int like this.
+test "a plan is refused, and not misread, if a store has rounded a limit that was left out" {
+  rounded = json.encode(users_then_orders()).replace("{Int.max_value()}", "9223372036854776000")
+  expect json.decode<NumberPlan>(rounded) fails json.Error { .. }
+}
+
 test "text ids stay in their batches when a plan's members are sorted" {
   words: List<Text> = ["tea", "jam", "bread"]
   plan = Plan(words, word => word, _ => "shop", _ => 1, _ => Limits { max_count: 2 })
