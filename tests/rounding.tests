@@ -1,0 +1,100 @@
+// Passes saved plans through a store that treats JSON as JavaScript and jq 1.6 do.
+import batch_out { Amount, Limits, Plan, Reply }
+import bytes { Bytes }
+import json { Json }
+
+type NumberPlan = Plan<Int, Text, Int>
+
+// A 64-bit float holds every whole number up to this one, which is 2^53 - 1.
+const max_exact = 9_007_199_254_740_991
+
+// Rounds every number to the nearest 64-bit float, and sorts the members of each object.
+fn through_store(text: Str) -> Text {
+  var tree = json.Tree.read_json(text) else panic("it isn't JSON")
+  round_numbers(edit tree)
+  tree.sort()
+  tree.json()
+}
+
+fn round_numbers(edit tree: json.Tree) {
+  match edit tree {
+    :number(number) => {
+      float = number.float() else panic("it's too large for a float")
+      number = json.Number.of("{float}") else panic("it isn't a JSON number")
+    }
+    :list(items) => for edit item in items { round_numbers(edit item) }
+    :object(fields) => fields.edit_each((_, value) => round_numbers(edit value))
+    else => {}
+  }
+}
+
+test "the store rounds and sorts" {
+  expect through_store(`{"b":[{"c":9007199254740993}],"a":9223372036854775807}`)
+    == `{"a":9223372036854776000,"b":[{"c":9007199254740992}]}`
+}
+
+fn plan_of(numbers: [Int], limits: Limits, size: Amount = 1) -> NumberPlan {
+  Plan(numbers, n => n, _ => "shop", _ => size, _ => limits)
+}
+
+fn stored(plan: NumberPlan) -> NumberPlan {
+  json.decode<NumberPlan>(through_store(json.encode(plan)))
+}
+
+fn calls(plan: NumberPlan) -> List<List<Int>> { plan.batches().map(batch => batch.requests()) }
+
+test "a plan with one limit left out comes back from the store" {
+  plan = plan_of([1, 2, 1, 3], each(Limits { max_count: 2 }, Limits { max_size: 2 }))
+  expect stored(plan) == plan
+  expect calls(stored(plan)) == [[1, 2], [3]]
+}
+
+test "a plan with both limits left out comes back from the store, and refuses nothing" {
+  plan = plan_of([1, 2, 1, 3], Limits {}, size: each(1, max_exact))
+  expect stored(plan) == plan
+  expect stored(plan).too_large().is_empty()
+  expect calls(stored(plan)) == [[1, 2, 3]]
+}
+
+data Job is Json { round: Int, plan: NumberPlan }
+
+test "a retry comes back from the store in the caller's own record" {
+  limits = Limits { max_count: 2 }
+  report =
+    plan_of([1, 2, 1, 3], limits).reassemble([Reply { destination: "shop", id: 1, value: 5 }])
+  job = json.decode<Job>(through_store(json.encode(Job { round: 2, plan: report.retry })))
+  expect job == Job { round: 2, plan: plan_of([2, 3], limits) }
+  expect calls(job.plan) == [[2, 3]]
+}
+
+test "the caller's larger numbers read back exactly if nothing rounds them" {
+  max_size = 9_007_199_254_740_993
+  plan = Plan([1, 2], n => n, _ => "shop", n => max_size + n - 1, _ => Limits { max_size })
+  loaded = each(
+    json.decode<NumberPlan>(json.encode(plan)),
+    bytes.try_decode<NumberPlan>(bytes.encode(plan)) else panic("it was refused"),
+  )
+
+  expect loaded == plan
+  expect calls(loaded) == [[1]]
+  expect loaded.too_large().map(address => address.id) == [2]
+}
+
+// Earlier versions wrote a limit that was left out as the largest Int.
+const old_limits = `"limits":{"max_count":2,"max_size":9223372036854775807},`
+
+const old_json = `{"addresses":[{"destination":"shop","id":1}],"queues":{"shop":{`
+  + old_limits
+  + `"entries":[[1,{"request":1,"size":1}]]}}}`
+
+test "a plan from an earlier version opens, and once it's saved again it can go through the store" {
+  plan = plan_of([1], Limits { max_count: 2 })
+  loaded = json.decode<NumberPlan>(old_json)
+  expect loaded == plan
+  expect stored(loaded) == plan
+}
+
+test "a damaged plan from an earlier version is refused" {
+  damaged = each(old_json.replace(old_limits, ""), old_json.replace(`count":2`, `count":0`))
+  expect json.decode<NumberPlan>(damaged) fails json.Error { .. }
+}
