@@ -98,3 +98,44 @@ test "a damaged plan from an earlier version is refused" {
   damaged = each(old_json.replace(old_limits, ""), old_json.replace(`count":2`, `count":0`))
   expect json.decode<NumberPlan>(damaged) fails json.Error { .. }
 }
+
+// The caller's numbers are drawn from all that a float holds exactly. There are few hosts and ids,
+// so that repeats and replies to them are common.
+type Exact = Int where -max_exact <= it <= max_exact
+type ExactAmount = Int where 0 <= it <= max_exact
+type ExactCount = Int where 1 <= it <= max_exact
+type Small = Int where 0 <= it <= 2
+
+data Request is Json { host: Small, id: Small, size: ExactAmount, payload: Exact }
+
+// A none is a limit that's left out.
+data GivenLimits { count: ExactCount?, size: ExactAmount? }
+
+fn limits_from(given: GivenLimits) -> Limits {
+  var limits = Limits {}
+  if given.count is some(count) { limits.max_count = count }
+  if given.size is some(size) { limits.max_size = size }
+  limits
+}
+
+test "if the caller's numbers are under 2^53, any plan comes back from the store the same" (
+  requests: List<Request>,
+  given: [GivenLimits; 3],
+  answers: List<(Small, Small, Bool)>,
+) {
+  first = Plan(
+    requests,
+    identity: request => "{request.id}",
+    destination: request => "{request.host}",
+    size: request => request.size,
+    limits: host => limits_from(given[host.to_int() else panic("it isn't a host")]),
+  )
+
+  replies: List<Reply<Text, Text, Bool>> =
+    answers.map(((host, id, value)) => Reply { destination: "{host}", id: "{id}", value })
+  plan = each(first, first.reassemble(replies.first_items(1)).retry)
+  loaded = json.decode<Plan<Request, Text, Text>>(through_store(json.encode(plan)))
+  expect loaded == plan
+  expect loaded.batches() == plan.batches() and loaded.too_large() == plan.too_large()
+  expect loaded.reassemble(replies) == plan.reassemble(replies)
+}
