@@ -1,9 +1,7 @@
 # Notes
 
 ## Open questions
-- **Does rule 10 cover a store that rounds large numbers?** It doesn't now. A limit that's left out is saved as 9223372036854775807, which JavaScript and `jq -S` (1.6) round up, and then the plan won't open. The alternative is `pub Limits is Json { omits_defaults = true }` in packing.stet, which doesn't write it. But programs that have saved plans would then stop building until they ran `stet accept` with `Plan:same`, and test/upgrade.sh forbids that.
-- **Do rules 4 and 5 have to hold for a value whose own `==` means "near enough"?** They don't now. If numbers within 1 are equal, the replies 2, 1, 3 give the answer 2, and 1, 2, 3 give a conflict. The alternative is to compare every pair of a request's replies, for all types. Then 200,000 copies of one reply would take about 50 seconds, where they now take milliseconds.
-- **Should a reply that holds a NaN be a conflict when it's delivered twice?** It is now, so its answer is lost and isn't retried. Generic code has only `==`, which can't tell that from two replies that really differ. The alternative is for `reassemble` to take an optional function that compares values.
+None.
 
 ## Rules that must always hold
 1. Each distinct request is in exactly one batch, for its own destination, or else it's reported as too large. Nothing else is sent.
@@ -15,13 +13,14 @@
 7. The smaller plan asks for all that went unanswered, and for nothing else.
 8. Whatever README.md says that I can do with the package, I can do from a separate project that imports it.
 9. Equal plans give the same batches in the same order, and the same report for the same replies.
-10. A plan that's read back equals the original and behaves like it, even if a store has sorted its JSON's members. Plans that an earlier version saved still open.
+10. A plan that's read back equals the original and behaves like it, even if a store has sorted its JSON's members. If my own numbers are under 2^53, that also holds if the store has rounded every number to a 64-bit float.
 11. No request, reply or saved plan makes the package's own code panic, unless it's a recursive value that's too deep to compare.
+12. Plans that an earlier version saved still open, and make the same calls. Nobody has to give up old data to upgrade.
 
 ## Other rules
 - A reply to a request that was too large is unexpected, and the request stays too large.
 - A reply that's unexpected is listed each time that it comes, and is never a conflict.
 - Of replies that are equal but not identical, such as 0.0 and -0.0, the first one given is the answer.
-- For rules 4 and 5, a value's own `==` has to be symmetric and transitive.
+- For rules 4 and 5, a value's own `==` has to be symmetric and transitive. They needn't hold for one that means "near enough".
 - Sizes can't be negative, and `max_count` is at least 1. The types rule anything else out.
 - A limit that's left out is the largest Int, so a batch's size always fits in one.

@@ -68,10 +68,23 @@ This prints `tea costs 250`, `jam got no reply` and `tea costs 250`. demo/main.s
 - **NaN** doesn't equal itself. So a reply that holds one is a conflict if it's delivered twice, and a plan with one in a first request equals no plan, even its own copy. Use `F64?` for a number that may be missing.
 - **Large values.** Each repeat gets its own copy of the answer. To share a large one, reply with `Frozen.of(value)`.
 - **Comparing.** If your request type has `==`, so do plans and reports. Two plans are equal just when they have the same destination and id in each position, the same first request and size for each distinct request, and the same limits for each destination that they use. Two reports are equal just when all their parts are.
-- **Saving.** A plan is plain data. You can copy it, and write it as JSON or bytes if your request, destination and id types allow that. Read back, it equals the original and makes the same calls in the same order, even if your store sorts the members of JSON objects.
-- **Stores that round numbers.** A limit that's left out is saved as the largest Int. JavaScript and jq 1.6 round that, and the plan is then refused when it's read. If its JSON goes through such a tool, give both limits, and keep your numbers under 2^53.
+- **Saving.** A plan is plain data. You can copy it, and write it as JSON or bytes if your request, destination and id types allow that. Read back, it equals the original and makes the same calls in the same order, even if your store sorts the members of JSON objects, or rounds their numbers to 64-bit floats as JavaScript and jq 1.6 do. A limit that's left out isn't written in JSON, in a plan or in a record of your own.
+- **Stores that round numbers.** If a plan goes through one, keep your own numbers under 2^53: its limits, its sizes, and any in its requests, destinations and ids. Larger ones read back exactly only if nothing has rounded them. Otherwise the plan may be refused, or open with other numbers. The store also mustn't write a whole number with an exponent, as in `1e3`, which Stet's reader refuses.
 
 Time and memory grow in proportion to the requests and replies. The whole demo takes about 10 ms.
+
+## Upgrading
+Plans that an earlier version saved, as JSON or bytes, still open and make the same calls. To take this version, run the `stet add` command above again.
+
+If your program saves plans and has recorded its types in saved/, stet then stops it with an `old-bytes` error, because a plan's JSON is written differently. Run this once from your project's folder, and commit saved/:
+
+```sh
+stet accept src/main.stet from_deps/local_batch_out/batch_out.Plan:same
+```
+
+If your main file or your name for the package is different, the error gives the command with yours. Don't run the one with `:lost` that it also offers, since no data has to be given up.
+
+Earlier versions wrote a limit that was left out as the largest Int. If a store has already rounded that, the plan is refused. If it hasn't, open the plan and save it again before it goes through such a store.
 
 ## What's proved
 - Each distinct request is in exactly one batch, for its own destination, or else it's listed once as too large, which happens just when its size is over the limit. Nothing else is in a batch.
@@ -99,7 +112,8 @@ Time and memory grow in proportion to the requests and replies. The whole demo t
 To rule out panics, `stet add` proves some of these claims again, which takes about 15 seconds the first time. Your first release also does so for your own types, in about as long.
 
 ## What's only tested
-- That a format joins the two halves of saving where they're proved apart, that sorting a JSON text's members only reorders Maps, and that plans from the first version still open. test/upgrade.sh checks that a program which saved plans with that version can take this one.
+- That a format joins the two halves of saving where they're proved apart, that sorting a JSON text's members only reorders Maps, and that plans from the first version still open. test/upgrade.sh takes a program that saved plans with that version through the command above, and opens its old bytes.
+- That a plan comes back the same from a store that rounds numbers. tests/rounding.tests draws plans with any numbers under 2^53, and any limits left out.
 - Which reports are equal, which of several equal replies is the answer, and what a NaN or an inexact `==` does.
 - That your functions' failures are passed on, and that sizes and limits aren't asked for twice.
 - Time. test/scale.stet runs 200,000 requests in the worst shapes that we know of.
@@ -107,4 +121,4 @@ To rule out panics, `stet add` proves some of these claims again, which takes ab
 
 tests/model.tests also compares batches, reports, retries and `==` with a slow, plain model.
 
-When a saved plan is read, it's checked at run time that its positions and requests agree, and that its sizes and limits are in range. Your functions aren't saved, so a request, size or limit that has been edited is taken as it's found.
+When a saved plan is read, it's checked at run time that its positions and requests agree, and that its sizes and limits are in range. Your functions aren't saved, so a request, size or limit that has been edited is taken as it's found, and a `max_count` or `max_size` that has been deleted counts as left out.

@@ -1,5 +1,7 @@
 // Cuts the requests for one destination into batches that it accepts.
 
+import json { Json }
+
 // A batch has to have room for one request, or nothing could be sent.
 pub type Count = Int where it >= 1
 
@@ -8,6 +10,10 @@ pub type Amount = Int where it >= 0
 
 // What a destination accepts in one batch. A limit that's left out is as large as an Int can be.
 pub data Limits { max_count: Count = Int.max_value(), max_size: Amount = Int.max_value() }
+
+// A limit that's left out isn't written, since a store that keeps numbers as floats would round it
+// to more than an Int can hold.
+pub Limits is Json { omits_defaults = true }
 
 // A distinct request, with what the caller's functions said about it.
 pub data Item<Request: Owned, Id: Owned> { id: Id, request: Request, size: Amount }

@@ -1,7 +1,7 @@
 #!/bin/sh
 # Adds the package to a program that has already saved plans. upgrade/saved is what `stet accept`
-# recorded for that program with the package's first version. If a plan is now read as a different
-# value, even in the order of its Maps, stet refuses the program until it gives up its old data.
+# recorded for that program with the package's first version. It takes this one by the command in
+# README.md, which mustn't give up any data. Its old plan then has to open, and make the same calls.
 set -eu
 
 package=$PWD
@@ -46,6 +46,13 @@ fn main() {
 END
 
 cp -R "$package/test/upgrade/saved" saved
+sed -n '/^```sh$/,/^```$/p' "$package/README.md" | sed '/^```/d' > upgrade
+if grep ':lost' upgrade; then
+  echo 'README.md has users give up their old data' >&2
+  exit 1
+fi
+
+sh -eu upgrade
 stet run src/main.stet > printed
 calls='[("users", [2, 1]), ("users", [3]), ("orders", [10, 11]), ("orders", [13])]'
 printf '%s\n' "$calls" "$calls" | diff - printed

@@ -42,6 +42,18 @@ test "the saved form stays the same, so that plans from an earlier version can b
   expect json.encode(plan_of([user(1), user(1)])) == saved("{address},{address}", limits, entry)
 }
 
+test "a limit that's left out is left out of the saved form" {
+  (given, written) = each(
+    (Limits { max_count: 2 }, `{"max_count":2}`),
+    (Limits { max_size: 10 }, `{"max_size":10}`),
+    (Limits {}, "\{}"),
+  )
+
+  plan = Plan([user(1)], lookup => lookup.id, lookup => lookup.service, _ => 1, _ => given)
+  expect json.encode(plan) == saved(address, written, entry)
+  expect json.encode(given) == written
+}
+
 test "the limits of a destination that a saved plan doesn't use don't tell it apart" {
   loaded = json.decode<LookupPlan>(saved("", limits, ""))
   expect loaded == plan_of([]) and plan_of([]) == loaded
@@ -123,8 +135,8 @@ test "a plan with a NaN in a request reads back and makes its calls, but equals 
 }
 
 // JavaScript and jq 1.6 write the largest Int like this.
-test "a plan is refused, and not misread, if a store has rounded a limit that was left out" {
-  rounded = json.encode(users_then_orders()).replace("{Int.max_value()}", "9223372036854776000")
+test "an earlier version's plan is refused, and not misread, if a store has rounded its limits" {
+  rounded = old_json.replace("{Int.max_value()}", "9223372036854776000")
   expect json.decode<NumberPlan>(rounded) fails json.Error { .. }
 }
 
