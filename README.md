@@ -82,7 +82,7 @@ If your program saves plans and has recorded its types in saved/, stet then stop
 stet accept src/main.stet from_deps/local_batch_out/batch_out.Plan:same
 ```
 
-If your main file or your name for the package is different, the error gives the command with yours. Don't run the one with `:lost` that it also offers, since no data has to be given up.
+If your main file or your name for the package is different, the error gives the command with yours. Don't run the one with `:lost` that it also offers, since no data has to be given up. The command warns about going back, but bytes haven't changed, and earlier versions read the new JSON.
 
 Earlier versions wrote a limit that was left out as the largest Int. If a store has already rounded that, the plan is refused. If it hasn't, open the plan and save it again before it goes through such a store.
 
@@ -112,7 +112,7 @@ Earlier versions wrote a limit that was left out as the largest Int. If a store 
 To rule out panics, `stet add` proves some of these claims again, which takes about 15 seconds the first time. Your first release also does so for your own types, in about as long.
 
 ## What's only tested
-- That a format joins the two halves of saving where they're proved apart, that sorting a JSON text's members only reorders Maps, and that plans from the first version still open. test/upgrade.sh takes a program that saved plans with that version through the command above, and opens its old bytes.
+- That a format joins the two halves of saving where they're proved apart, that sorting a JSON text's members only reorders Maps, and that plans from the first version still open. test/upgrade.sh takes a program that saved plans with that version through the command above, and opens its old bytes. It also checks that the command is needed only once.
 - That a plan comes back the same from a store that rounds numbers. tests/rounding.tests draws plans with any numbers under 2^53, and any limits left out.
 - Which reports are equal, which of several equal replies is the answer, and what a NaN or an inexact `==` does.
 - That your functions' failures are passed on, and that sizes and limits aren't asked for twice.

@@ -1,7 +1,7 @@
 #!/bin/sh
 # Adds the package to a program that has already saved plans. upgrade/saved is what `stet accept`
-# recorded for that program with the package's first version. It takes this one by the command in
-# README.md, which mustn't give up any data. Its old plan then has to open, and make the same calls.
+# recorded for that program: 0001 with the package's first version, and 0002 when it ran the command
+# in README.md. From either point, its old plan has to open and make the same calls.
 set -eu
 
 package=$PWD
@@ -45,7 +45,19 @@ fn main() {
 }
 END
 
+check_calls() {
+  calls='[("users", [2, 1]), ("users", [3]), ("orders", [10, 11]), ("orders", [13])]'
+  stet run src/main.stet > printed
+  printf '%s\n' "$calls" "$calls" | diff - printed
+}
+
+# A program that has run the command needs no other. If a plan is now read as a different value,
+# even in the order of its Maps, stet refuses the program.
 cp -R "$package/test/upgrade/saved" saved
+check_calls
+
+# One that's still on the first version runs it, and gives up no data.
+rm saved/0002-*.saved
 sed -n '/^```sh$/,/^```$/p' "$package/README.md" | sed '/^```/d' > upgrade
 if grep ':lost' upgrade; then
   echo 'README.md has users give up their old data' >&2
@@ -53,6 +65,4 @@ if grep ':lost' upgrade; then
 fi
 
 sh -eu upgrade
-stet run src/main.stet > printed
-calls='[("users", [2, 1]), ("users", [3]), ("orders", [10, 11]), ("orders", [13])]'
-printf '%s\n' "$calls" "$calls" | diff - printed
+check_calls
