@@ -14,8 +14,14 @@ None.
 8. Whatever README.md says that I can do with the package, I can do from a separate project that imports it.
 9. Equal plans give the same batches in the same order, and the same report for the same replies.
 10. A plan that's read back equals the original and behaves like it, even if a store has sorted its JSON's members. If my own numbers are under 2^53, that also holds if the store has rounded every number to a 64-bit float.
-11. No request, reply or saved plan makes the package's own code panic, unless it's a recursive value that's too deep to compare.
+11. No request, reply, failed call, saved plan or saved run makes the package's own code panic, unless it's a recursive value that's too deep to compare.
 12. Plans that an earlier version saved still open, and make the same calls. Nobody has to give up old data to upgrade.
+13. Every run finishes, whatever the services do. With n distinct requests, the rounds that make calls number at most the attempts plus log2(n), rounded up.
+14. No request is blamed for its neighbors. It ends as rejected only if a call that held it alone was rejected, and as given up only when it has used all its attempts.
+15. A run's answers, conflicts and unexpected replies are just those that its plan gives for all the replies so far.
+16. Each round sends, once, every distinct request that has no reply, hasn't ended and isn't too large. What's left of a half is never joined with anything.
+17. A round with a failure for something that isn't one of its calls, or with two for one call, is refused whole. The order of failures doesn't matter.
+18. Rules 9 and 10 hold for runs too. A damaged run is refused, or else still makes only calls that its plan allows.
 
 ## Other rules
 - A reply to a request that was too large is unexpected, and the request stays too large.
@@ -24,3 +30,5 @@ None.
 - For rules 4 and 5, a value's own `==` has to be symmetric and transitive. They needn't hold for one that means "near enough".
 - Sizes can't be negative, and `max_count` is at least 1. The types rule anything else out.
 - A limit that's left out is the largest Int, so a batch's size always fits in one.
+- A round that has both a failure for an unknown call and two failures for one call is refused for the unknown call, whatever their order.
+- Once a request has a reply, a run forgets its attempts and reasons, so they no longer tell two runs apart.
