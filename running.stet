@@ -12,12 +12,22 @@ pub type Run<Request: Owned + Copy, Destination: Owned + Copy + Key, Id: Owned +
   progress: Map<Address<Destination, Id>, Progress>,
 }
 
-type Progress = waiting(Waiting) | given_up
+type Progress = waiting(Waiting) | given_up(Text?)
 
-data Waiting { attempts_used: Amount }
+data Waiting {
+  attempts_used: Amount,
+  // From the latest of its calls that was unavailable.
+  reason: Text?,
+}
 
-// What has become of one request in a run. It's unanswered only while it's still to be sent.
-pub type RunOutcome<Value: Owned> = answered(Value) | conflict | unanswered | too_large | given_up
+// What has become of one request in a run. It's unanswered only while it's still to be sent. One
+// that's given up has the reason from its latest unavailable call, if it had any.
+pub type RunOutcome<Value: Owned> =
+  | answered(Value)
+  | conflict
+  | unanswered
+  | too_large
+  | given_up(Text?)
 
 pub data RunReport<Destination: Owned, Id: Owned, Value: Owned> {
   // One for each of the plan's requests, in its position.
@@ -53,14 +63,18 @@ pub fn Run.is_finished(self) -> Bool { @calls().is_empty() }
 pub fn Run.next(
   self,
   replies: [Reply<Destination, Id, Value>],
-) -> Run<Request, Destination, Id, Value> {
+  failed_calls: [FailedCall<Destination, Id>],
+) -> Run<Request, Destination, Id, Value> fails RoundError {
   calls = @calls()
+  failures = failures_by_call(calls, failed_calls)
   all_replies = @replies + replies
   replied = addresses_of(all_replies)
 
   var progress = @progress
   progress.retain((address, _) => not replied.has(address))
-  for call in calls { @settle(edit progress, call, replied) }
+  for call in calls {
+    @settle(edit progress, call, failures.get(key_of(call)), replied)
+  }
 
   Run { plan: @plan, attempts: @attempts, replies: all_replies, progress }
 }
@@ -87,7 +101,7 @@ fn Run.outcome_of(
     :too_large => :too_large
     :unanswered => match @progress_of(address) {
       :waiting(_) => :unanswered
-      :given_up => :given_up
+      :given_up(reason) => :given_up(reason)
     }
   }
 }
@@ -114,6 +128,7 @@ fn Run.settle(
   self,
   edit progress: Map<Address<Destination, Id>, Progress>,
   call: Batch<Request, Destination, Id>,
+  failure: Failure?,
   replied: Set<Address<Destination, Id>>,
 ) {
   left = call.items
@@ -121,18 +136,21 @@ fn Run.settle(
     .filter(address => not replied.has(address))
   for address in left {
     if @progress_of(address) is :waiting(waiting) {
-      progress[address] = waiting.after_attempt(@attempts)
+      progress[address] = match failure {
+        none => waiting.after_attempt(@attempts, waiting.reason)
+        some(:unavailable(reason)) => waiting.after_attempt(@attempts, reason)
+      }
     }
   }
 }
 
-fn Waiting.after_attempt(self, attempts: Count) -> Progress {
-  if @attempts_used >= attempts - 1 { return :given_up }
-  :waiting(Waiting { attempts_used: @attempts_used + 1 })
+fn Waiting.after_attempt(self, attempts: Count, take reason: Text?) -> Progress {
+  if @attempts_used >= attempts - 1 { return :given_up(reason) }
+  :waiting(Waiting { attempts_used: @attempts_used + 1, reason })
 }
 
 fn Run.progress_of(self, address: Address<Destination, Id>) -> Progress {
-  @progress.get(address) else :waiting(Waiting { attempts_used: 0 })
+  @progress.get(address) else :waiting(Waiting { attempts_used: 0, reason: none })
 }
 
 fn addresses_of<Destination: Owned + Copy + Key, Id: Owned + Copy + Key, Value: Owned>(

@@ -1,5 +1,5 @@
 // Runs whose requests are whole numbers, which are their own ids, have size 1 and go to "shop".
-import batch_out { Count, Limits, Plan, Reply, Run }
+import batch_out { Count, FailedCall, Limits, Plan, Reply, Run }
 
 pub type NumberRun = Run<Int, Text, Int, Int>
 pub type NumberReply = Reply<Text, Int, Int>
@@ -15,3 +15,7 @@ pub fn says(id: Int, value: Int, destination: Str = "shop") -> NumberReply {
 pub fn answers(numbers: [Int]) -> List<NumberReply> { numbers.map(n => says(n, n * 10)) }
 
 pub fn calls(run: NumberRun) -> List<List<Int>> { run.calls().map(call => call.requests()) }
+
+pub fn unavailable(ids: [Int], reason: Str) -> FailedCall<Text, Int> {
+  FailedCall { destination: "shop", ids, failure: :unavailable(reason) }
+}
