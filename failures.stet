@@ -1,8 +1,9 @@
 // Matches the failures that a caller reports to the calls of a round.
 part of batch_out
 
-// How a call failed, and why. It's unavailable if, say, it timed out.
-pub type Failure = unavailable(Text)
+// How a call failed, and why. It's rejected if the service objected to its contents, and
+// unavailable if, say, it timed out.
+pub type Failure = rejected(Text) | unavailable(Text)
 
 // A call is known by its destination and its ids, in order, so its requests needn't have `==`.
 pub data FailedCall<Destination: Owned, Id: Owned> {

@@ -9,16 +9,22 @@ pub type Run<Request: Owned + Copy, Destination: Owned + Copy + Key, Id: Owned +
   // The replies of all rounds, in the order given.
   pub readonly replies: List<Reply<Destination, Id, Value>>,
   // For the requests that have been sent, and have no reply.
-  progress: Map<Address<Destination, Id>, Progress>,
+  progress: Map<Address<Destination, Id>, Progress<Id>>,
 }
 
-type Progress = waiting(Waiting) | given_up(Text?)
+type Progress<Id: Owned> = waiting(Waiting<Id>) | rejected(Text) | given_up(Text?)
 
-data Waiting {
+data Waiting<Id: Owned> {
   attempts_used: Amount,
   // From the latest of its calls that was unavailable.
   reason: Text?,
+  // Where it went when the latest of its rejected calls was split.
+  half: Half<Id>?,
 }
+
+// One half of a rejected call, as it was when it was split off. Its first id tells it from its
+// destination's other halves, even after that request has left it.
+data Half<Id: Owned> { first: Id, size: Count }
 
 // What has become of one request in a run. It's unanswered only while it's still to be sent. One
 // that's given up has the reason from its latest unavailable call, if it had any.
@@ -27,6 +33,7 @@ pub type RunOutcome<Value: Owned> =
   | conflict
   | unanswered
   | too_large
+  | rejected(Text)
   | given_up(Text?)
 
 pub data RunReport<Destination: Owned, Id: Owned, Value: Owned> {
@@ -45,7 +52,8 @@ pub fn Run.new(
   Run { plan, attempts, replies: [], progress: Map() }
 }
 
-// This round's calls. Destinations, and the requests for each, are in the plan's order.
+// This round's calls. Destinations are in the plan's order, and each one's calls are ordered by
+// where their first requests stand in the plan.
 pub fn Run.calls(self) -> List<Batch<Request, Destination, Id>> {
   replied = addresses_of(@replies)
   var calls = List<Batch<Request, Destination, Id>>()
@@ -101,6 +109,7 @@ fn Run.outcome_of(
     :too_large => :too_large
     :unanswered => match @progress_of(address) {
       :waiting(_) => :unanswered
+      :rejected(reason) => :rejected(reason)
       :given_up(reason) => :given_up(reason)
     }
   }
@@ -112,21 +121,45 @@ fn Run.calls_to(
   queue: Queue<Request, Id>,
   replied: Set<Address<Destination, Id>>,
 ) -> List<Batch<Request, Destination, Id>> {
-  var items = List<Item<Request, Id>>()
+  var calls = List<Batch<Request, Destination, Id>>()
+  for half, items in @waiting_by_half(destination, queue, replied) {
+    calls.append(packing.pack(destination, items, limits_within(half, queue.limits)))
+  }
+
+  calls.sort_by_int(call => queue.entries.position(call.items[0].id) else panic("it was queued"))
+  calls
+}
+
+// A queue's requests that have no reply and haven't ended. Those in no half are one group.
+fn Run.waiting_by_half(
+  self,
+  destination: Destination,
+  queue: Queue<Request, Id>,
+  replied: Set<Address<Destination, Id>>,
+) -> Map<Half<Id>?, List<Item<Request, Id>>> {
+  var groups = Map<Half<Id>?, List<Item<Request, Id>>>()
   for id, entry in queue.entries {
     address = Address { destination, id }
-    if not replied.has(address) and @progress_of(address) is :waiting(_) {
-      items.push(Item { id, request: entry.request, size: entry.size })
+    if not replied.has(address) and @progress_of(address) is :waiting(waiting) {
+      item = Item { id, request: entry.request, size: entry.size }
+      groups.get_or_insert(waiting.half, []).push(item)
     }
   }
 
-  packing.pack(destination, items, queue.limits)
+  groups
+}
+
+// What's left of a half fits these, and so is one call. If a saved run has been damaged, they keep
+// its calls within the plan's limits, and its halves shrinking.
+fn limits_within<Id: Owned>(half: Half<Id>?, limits: Limits) -> Limits {
+  size = half?.size else return limits
+  Limits { ..limits, max_count: min(limits.max_count, size) }
 }
 
 // Records what a call has done to those of its requests that still have no reply.
 fn Run.settle(
   self,
-  edit progress: Map<Address<Destination, Id>, Progress>,
+  edit progress: Map<Address<Destination, Id>, Progress<Id>>,
   call: Batch<Request, Destination, Id>,
   failure: Failure?,
   replied: Set<Address<Destination, Id>>,
@@ -134,23 +167,40 @@ fn Run.settle(
   left = call.items
     .map(item => Address { destination: call.destination, id: item.id })
     .filter(address => not replied.has(address))
-  for address in left {
+  for at, address in left {
     if @progress_of(address) is :waiting(waiting) {
       progress[address] = match failure {
         none => waiting.after_attempt(@attempts, waiting.reason)
         some(:unavailable(reason)) => waiting.after_attempt(@attempts, reason)
+        some(:rejected(reason)) if call.items.size == 1 => :rejected(reason)
+        some(:rejected(_)) => :waiting(Waiting { ..waiting, half: half_holding(left, at) })
       }
     }
   }
 }
 
-fn Waiting.after_attempt(self, attempts: Count, take reason: Text?) -> Progress {
-  if @attempts_used >= attempts - 1 { return :given_up(reason) }
-  :waiting(Waiting { attempts_used: @attempts_used + 1, reason })
+// The requests are split in order, with any odd one in the first half.
+fn half_holding<Destination: Owned, Id: Owned + Copy>(
+  left: [Address<Destination, Id>],
+  at: Size,
+) -> Half<Id> {
+  require at < left.size
+
+  middle = left.size - left.size / 2
+  if at < middle {
+    Half { first: left[0].id, size: middle }
+  } else {
+    Half { first: left[middle].id, size: left.size - middle }
+  }
 }
 
-fn Run.progress_of(self, address: Address<Destination, Id>) -> Progress {
-  @progress.get(address) else :waiting(Waiting { attempts_used: 0, reason: none })
+fn Waiting.after_attempt<Id: Copy>(self, attempts: Count, take reason: Text?) -> Progress<Id> {
+  if @attempts_used >= attempts - 1 { return :given_up(reason) }
+  :waiting(Waiting { attempts_used: @attempts_used + 1, reason, half: @half })
+}
+
+fn Run.progress_of(self, address: Address<Destination, Id>) -> Progress<Id> {
+  @progress.get(address) else :waiting(Waiting { attempts_used: 0, reason: none, half: none })
 }
 
 fn addresses_of<Destination: Owned + Copy + Key, Id: Owned + Copy + Key, Value: Owned>(

@@ -19,3 +19,29 @@ pub fn calls(run: NumberRun) -> List<List<Int>> { run.calls().map(call => call.r
 pub fn unavailable(ids: [Int], reason: Str) -> FailedCall<Text, Int> {
   FailedCall { destination: "shop", ids, failure: :unavailable(reason) }
 }
+
+pub fn rejected(ids: [Int], reason: Str, destination: Str = "shop") -> FailedCall<Text, Int> {
+  FailedCall { destination, ids, failure: :rejected(reason) }
+}
+
+// Twelve requests meet rejections and silence. After each round, the run goes through `between`.
+pub fn expect_twelve_to_be_seen_through(between: fn(NumberRun) -> NumberRun) {
+  var run = run_of(List.filled_by(12, i => i + 1), attempts: 3, limits: Limits { max_count: 4 })
+  run = between(run.next(answers([1, 3, 4, 5, 9, 10, 12]), [rejected([5, 6, 7, 8], "bad id")]))
+  expect calls(run) == [[2, 11], [6, 7], [8]]
+  run = between(run.next(answers([6]), []))
+  expect calls(run) == [[2, 11], [7], [8]]
+  run = between(run.next([], []))
+  expect calls(run) == [[7], [8]]
+  run = between(run.next([], [rejected([7], "gone")]))
+  expect run.is_finished()
+
+  outcomes = run.report().outcomes
+  for n in 1..=12 {
+    expect outcomes[n - 1] == match n {
+      7 => :rejected("gone")
+      2 | 8 | 11 => :given_up(none)
+      else => :answered(n * 10)
+    }
+  }
+}
