@@ -12,6 +12,8 @@ pub type Run<Request: Owned + Copy, Destination: Owned + Copy + Key, Id: Owned +
   progress: Map<Address<Destination, Id>, Progress<Id>>,
 }
 
+Run is Equal
+
 type Progress<Id: Owned> = waiting(Waiting<Id>) | rejected(Text) | given_up(Text?)
 
 data Waiting<Id: Owned> {

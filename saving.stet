@@ -1,5 +1,5 @@
-// Lets a plan be written as JSON or bytes, if the caller's types can be, so that another process
-// can take the replies.
+// Lets a plan or a run be written as JSON or bytes, if the caller's types can be, so that another
+// process can take the replies.
 part of batch_out
 
 // A plan's fields before they've been checked against each other.
@@ -38,6 +38,11 @@ pub Plan<Request, Destination, Id> is StandIn {
 
 pub SavedPlan<Request: Json, Destination: Json, Id: Json> is Json
 pub SavedPlan<Request: Bytes<For>, Destination: Bytes<For>, Id: Bytes<For>> is Bytes
+
+// A run's progress isn't checked against its plan. Whatever it says, the calls are packed from the
+// plan's own requests, within the plan's limits.
+pub Run<Request: Json, Destination: Json, Id: Json, Value: Json> is Json
+pub Run<Request: Bytes<For>, Destination: Bytes<For>, Id: Bytes<For>, Value: Bytes<For>> is Bytes
 
 // Whether the queues hold every request, and nothing else.
 spec fn SavedPlan.is_sound(self) -> Bool {

@@ -9,7 +9,7 @@ type NumberPlan = Plan<Int, Text, Int>
 const max_exact = 9_007_199_254_740_991
 
 // Rounds every number to the nearest 64-bit float, and sorts the members of each object.
-fn through_store(text: Str) -> Text {
+pub fn through_store(text: Str) -> Text {
   var tree = json.Tree.read_json(text) else panic("it isn't JSON")
   round_numbers(edit tree)
   tree.sort()
