@@ -3,15 +3,15 @@ import batch_out { Limits, Outcome, Plan, Reply }
 import random
 
 // There are few values of each, so that repeats, strays, conflicts and exact fits are common.
-type Host = north | south | east
-type Small = Int where 0 <= it <= 5
+pub type Host = north | south | east
+pub type Small = Int where 0 <= it <= 5
 
-data Request { host: Host, id: Small, size: Small }
-data Capacity { count: Int, size: Small } where 1 <= count <= 4
+pub data Request { host: Host, id: Small, size: Small }
+pub data Capacity { count: Int, size: Small } where 1 <= count <= 4
 
-type Answer = Reply<Host, Small, Bool>
+pub type Answer = Reply<Host, Small, Bool>
 
-fn plan_of(requests: [Request], capacities: [Capacity; 3]) -> Plan<Request, Host, Small> {
+pub fn plan_of(requests: [Request], capacities: [Capacity; 3]) -> Plan<Request, Host, Small> {
   Plan(
     requests,
     identity: request => request.id,
@@ -25,7 +25,7 @@ fn plan_of(requests: [Request], capacities: [Capacity; 3]) -> Plan<Request, Host
 }
 
 // The requests that don't repeat an earlier one.
-fn firsts(requests: [Request]) -> List<Request> {
+pub fn firsts(requests: [Request]) -> List<Request> {
   var found = List<Request>()
   for request in requests {
     if not found.any(other => other.host == request.host and other.id == request.id) {
@@ -43,7 +43,10 @@ fn is_sent(host: Host, id: Small, requests: [Request], capacities: [Capacity; 3]
 }
 
 // For each host, repeatedly takes the longest run of requests that it accepts.
-fn model_batches(requests: [Request], capacities: [Capacity; 3]) -> List<(Host, List<Request>)> {
+pub fn model_batches(
+  requests: [Request],
+  capacities: [Capacity; 3],
+) -> List<(Host, List<Request>)> {
   var batches = List<(Host, List<Request>)>()
   for host in Set.of(requests.map(request => request.host)) {
     capacity = capacities[Int(host)]
@@ -60,7 +63,7 @@ fn model_batches(requests: [Request], capacities: [Capacity; 3]) -> List<(Host, 
   batches
 }
 
-fn model_outcome(
+pub fn model_outcome(
   host: Host,
   id: Small,
   requests: [Request],

@@ -1,0 +1,152 @@
+// Compares a run with a slow, plain version of its rules, which keeps each half as a list.
+import batch_out { FailedCall, Failure, Run, RunOutcome }
+import bytes { Bytes }
+import json { Json }
+import random
+import ./model { Answer, Capacity, Host, Request, Small, firsts, model_batches, model_outcome }
+import ./rounding { through_store }
+
+type Attempts = Int where 1 <= it <= 4
+type RealRun = Run<Request, Host, Small, Bool>
+
+data Call { requests: List<Request>, is_half: Bool }
+
+type Model {
+  requests: List<Request>,
+  capacities: [Capacity; 3],
+  attempts: Int,
+  calls: List<Call> = [],
+  replies: List<Answer> = [],
+  used: Map<Request, Int> = Map(),
+  reasons: Map<Request, Text> = Map(),
+  ended: Map<Request, RunOutcome<Bool>> = Map(),
+}
+
+fn Model.is_open(self, request: Request) -> Bool {
+  not @ended.has(request)
+    and not @replies.any(reply => reply.destination == request.host and reply.id == request.id)
+}
+
+fn Model.start_round(edit self, halves: [List<Request>]) {
+  others = firsts(@requests)
+    .filter(request => @is_open(request) and not halves.any(half => half.has(request)))
+
+  var calls =
+    model_batches(others, @capacities).map(batch => Call { requests: batch.1, is_half: false })
+  for half in halves {
+    requests = half.filter(request => @is_open(request))
+    if not requests.is_empty() { calls.push(Call { requests, is_half: true }) }
+  }
+
+  @calls = []
+  for host in Set.of(@requests.map(request => request.host)) {
+    for first in firsts(@requests).filter(request => request.host == host) {
+      @calls.append(calls.filter(call => call.requests[0] == first))
+    }
+  }
+}
+
+// There's one failure, or a none, for each call.
+fn Model.end_round(edit self, replies: [Answer], failures: [Failure?]) {
+  @replies.extend(replies)
+  var halves = List<List<Request>>()
+  for at, call in copy @calls {
+    left = call.requests.filter(request => @is_open(request))
+    match failures[at] {
+      some(:rejected(reason)) if call.requests.size == 1 => for request in left {
+        @ended[request] = :rejected(reason)
+      }
+      some(:rejected(_)) => {
+        halves.push(copy left[..left.size.ceil_div(2)])
+        halves.push(copy left[left.size.ceil_div(2)..])
+      }
+      else => {
+        if call.is_half { halves.push(left) }
+        for request in left {
+          if failures[at] is some(:unavailable(reason)) { @reasons[request] = reason }
+          @used.increment(request)
+          if @used[request] == @attempts { @ended[request] = :given_up(@reasons.get(request)) }
+        }
+      }
+    }
+  }
+
+  @start_round(halves)
+}
+
+fn Model.outcome(self, request: Request) -> RunOutcome<Bool> {
+  first = @requests.filter(other => other.host == request.host and other.id == request.id)[0]
+  match model_outcome(request.host, request.id, @requests, @capacities, @replies) {
+    :answered(value) => :answered(value)
+    :conflict => :conflict
+    :too_large => :too_large
+    :unanswered => @ended.get(first) else :unanswered
+  }
+}
+
+fn draw_reply(edit rng: random.Rng) -> Answer {
+  Answer { destination: Host.all[rng.below(3)], id: rng.below(6), value: rng.below(5) == 0 }
+}
+
+fn draw_failure(edit rng: random.Rng) -> Failure? {
+  match rng.below(4) {
+    0 => none
+    1 => :unavailable("busy {rng.below(100)}")
+    else => :rejected("bad {rng.below(100)}")
+  }
+}
+
+data Job is Json, Bytes { run: RealRun }
+
+fn expect_agreement(requests: [Request], capacities: [Capacity; 3], attempts: Attempts, seed: u64) {
+  plan = model.plan_of(requests, capacities)
+  var run: RealRun = Run(plan, attempts), slow = Model { requests, capacities, attempts }
+  var rng = random.new(seed)
+  slow.start_round([])
+
+  var max_rounds = Int(attempts)
+  while 2.pow(max_rounds - attempts) < firsts(requests).size { max_rounds += 1 }
+
+  // The last rounds only bring late replies.
+  for round in 0..max_rounds + 2 {
+    calls = run.calls()
+    expect calls.map(call => call.requests()) == slow.calls.map(call => call.requests)
+    expect round < max_rounds or run.is_finished()
+
+    replies = List.filled_by(rng.below(4), _ => draw_reply(edit rng))
+    failures = calls.map(_ => draw_failure(edit rng))
+    var failed = List<FailedCall<Host, Small>>()
+    for at, call in calls { failed.push(FailedCall(call, failures[at] else continue)) }
+
+    in_order = run.next(replies, failed)
+    rng.shuffle(edit failed)
+    run = run.next(replies, failed)
+    expect run == in_order
+
+    slow.end_round(replies, failures)
+    expect run.report().outcomes == requests.map(request => slow.outcome(request))
+    expect run.report().unexpected == plan.reassemble(slow.replies).unexpected
+    expect run.report().conflicting == plan.reassemble(slow.replies).conflicting
+
+    expect bytes.try_decode<Job>(bytes.encode(Job { run })) == Job { run }
+    run = json.decode<Job>(through_store(json.encode(Job { run }))).run
+    expect run == in_order
+  }
+}
+
+test "runs agree with the model, in any order of failures, and when saved after each round" (
+  requests: List<Request>,
+  capacities: [Capacity; 3],
+  attempts: Attempts,
+  seed: u64,
+) {
+  expect_agreement(requests, capacities, attempts, seed)
+}
+
+// Drawn sizes seldom leave room for a call that can be split twice.
+test "runs with full calls agree with the model" (attempts: Attempts, seed: u64) {
+  var requests = Host.all.flat_map(host => List.filled_by(6, id => Request { host, id, size: 1 }))
+  var rng = random.new(seed)
+  rng.shuffle(edit requests)
+  expect_agreement(requests, [Capacity { count: 4, size: 5 }; 3], attempts, seed)
+}
