@@ -1,21 +1,22 @@
 # Batch Out and Reassemble
-A Stet package that turns a list of requests into deduplicated batches for several destinations, and then puts unordered, partial replies back into the positions of the original list. You make the calls yourself, so it uses no ports and suits any client.
+A Stet package that turns a list of requests into deduplicated batches for several destinations, and then puts unordered, partial replies back into the positions of the original list. A run retries what fails, finds the requests that a service rejects, and says when to stop. You make the calls yourself, so it uses no ports and suits any client.
 
 Add it with `stet add PATH_TO_THIS_FOLDER local/batch_out`.
 
 ```stet
-import local/batch_out { Batch, Limits, Plan, Reply }
+import local/batch_out { Batch, FailedCall, Failure, Limits, Plan, Reply, Run }
 
 data Lookup { shop: Text, item: Text }
 
-// Your own call goes here. This shop has a price for everything but jam.
-fn ask_prices(batch: Batch<Lookup, Text, Text>) -> List<Reply<Text, Text, Int>> {
-  known = batch.requests().filter(lookup => lookup.item != "jam")
-  known.map(lookup => Reply { destination: batch.destination, id: lookup.item, value: 250 })
+// Your own call goes here. This shop rejects a call that asks for "???", and has no price for jam.
+fn ask_prices(call: Batch<Lookup, Text, Text>) -> List<Reply<Text, Text, Int>> {
+  if call.requests().any(lookup => lookup.item == "???") { fail Failure.rejected("bad item") }
+  known = call.requests().filter(lookup => lookup.item != "jam")
+  known.map(lookup => Reply { destination: call.destination, id: lookup.item, value: 250 })
 }
 
 fn main() {
-  lookups = ["tea", "jam", "tea"].map(item => Lookup { shop: "corner", item })
+  lookups = ["tea", "jam", "???", "tea"].map(item => Lookup { shop: "corner", item })
   plan = Plan(
     lookups,
     identity: lookup => lookup.item,
@@ -24,27 +25,34 @@ fn main() {
     limits: _shop => Limits { max_count: 100, max_size: 4096 },
   )
 
-  // Up to three rounds. Keep all the replies, and always give them to the first plan.
-  var replies = List<Reply<Text, Text, Int>>(), pending = plan
-  for _ in 0..3 {
-    for batch in pending.batches() { replies.append(ask_prices(batch)) }
-    pending = plan.reassemble(replies).retry
+  // The types are those of a request, a destination, an id and a reply's value.
+  var run = Run<Lookup, Text, Text, Int>(plan, attempts: 3)
+  while not run.is_finished() {
+    var replies = List<Reply<Text, Text, Int>>(), failed = List<FailedCall<Text, Text>>()
+    for call in run.calls() {
+      replies.append(ask_prices(call)) catch failure { failed.push(FailedCall(call, failure)) }
+    }
+
+    run = run.next(replies, failed)
   }
 
-  report = plan.reassemble(replies)
+  report = run.report()
   for reply in report.unexpected { Log.line("nobody asked about {reply.id}") }
   for at, outcome in report.outcomes {
+    item = lookups[at].item
     Console.print(match outcome {
-      :answered(cents) => "{lookups[at].item} costs {cents}"
-      :conflict => "{lookups[at].item} has more than one price"
-      :unanswered => "{lookups[at].item} got no reply"
-      :too_large => "{lookups[at].item} is too large to ask about"
+      :answered(cents) => "{item} costs {cents}"
+      :conflict => "{item} has more than one price"
+      :too_large => "{item} is too large to ask about"
+      :rejected(reason) => "{item} was rejected: {reason}"
+      :given_up(reason) => "{item} was given up: {reason else "no reply"}"
+      :unanswered => "{item} is still to be sent"
     })
   }
 }
 ```
 
-This prints `tea costs 250`, `jam got no reply` and `tea costs 250`. demo/main.stet makes ten thousand lookups against two unreliable services. Build it with `stet build demo/main.stet -o tmp/demo`, and run `tmp/demo`.
+This prints `tea costs 250`, `jam was given up: no reply`, `??? was rejected: bad item` and `tea costs 250`. demo/main.stet makes ten thousand lookups against two unreliable services. Build it with `stet build demo/main.stet -o tmp/demo`, and run `tmp/demo`.
 
 ## The calls
 | Call | What it gives |
@@ -63,7 +71,7 @@ This prints `tea costs 250`, `jam got no reply` and `tea costs 250`. demo/main.s
 - **Repeats.** Requests with the same identity and the same destination are one request, and the first is the one that's measured and sent. The same identity at two destinations is two requests, so a reply names both. So put everything that affects the answer in the identity, which can be a tuple or a record.
 - **Limits.** Each destination has its own, and you can leave out either. A batch's size is the sum of its requests' sizes, so count separators in `size`, and take any fixed overhead off `max_size`.
 - **Batches.** Destinations, and the requests for each, keep the order in which they first appear. A batch ends only when the next request doesn't fit. Requests aren't reordered to save calls.
-- **Replies.** Equal replies to one request are one answer, and any that differ make a conflict, which isn't retried. If a call fails, leave its replies out, and its requests are retried. If "not found" is a final answer, make it a value.
+- **Replies.** Equal replies to one request are one answer, and any that differ make a conflict, which isn't retried. A request with no reply is retried. If "not found" is a final answer, make it a value.
 - **Your own `==`.** Each reply is compared with the first one to its request. So if `==` means "near enough", an answer is near every reply, but their order can decide whether there's a conflict. To avoid that, round the values and compare them exactly.
 - **NaN** doesn't equal itself. So a reply that holds one is a conflict if it's delivered twice, and a plan with one in a first request equals no plan, even its own copy. Use `F64?` for a number that may be missing.
 - **Large values.** Each repeat gets its own copy of the answer. To share a large one, reply with `Frozen.of(value)`.
@@ -72,6 +80,33 @@ This prints `tea costs 250`, `jam got no reply` and `tea costs 250`. demo/main.s
 - **Stores that round numbers.** If a plan goes through one, keep your own numbers under 2^53: its limits, its sizes, and any in its requests, destinations and ids. Larger ones read back exactly only if nothing has rounded them. Otherwise the plan may be refused, or open with other numbers. The store also mustn't write a whole number with an exponent, as in `1e3`, which Stet's reader refuses.
 
 Time and memory grow in proportion to the requests and replies. The whole demo takes about 10 ms.
+
+## Runs
+| Call | What it gives |
+|-|-|
+| `Run<Request, Destination, Id, Value>(plan, attempts)` | A run, with at least 1 attempt for each request. |
+| `run.calls()` | This round's calls, as batches. The first round's are the plan's. |
+| `run.is_finished()` | Whether it has no calls. |
+| `FailedCall(call, :rejected(reason))` | A call whose contents the service objected to. |
+| `FailedCall(call, :unavailable(reason))` | A call that failed in another way, such as a timeout. |
+| `run.next(replies, failed_calls)` | The next run. It doesn't change this one. |
+| `run.report()` | The `outcomes`, and the `unexpected` and `conflicting` replies of all rounds. A `RunOutcome` is one of a plan's four, `:rejected(reason)` or `:given_up(reason)`. It's `:unanswered` only while the request is still to be sent. |
+| `run.plan`, `run.attempts`, `run.replies` | What it started with, and all the replies so far. |
+
+Replies count first, even from a failed call. Then, for each call's requests that still have no reply:
+
+| The call | Those requests |
+|-|-|
+| Was rejected, and held one request | It ends as rejected, with that call's reason. |
+| Was rejected, and held more | They're split in order into two halves, with any odd one in the first. No attempt is used. |
+| Was unavailable, or didn't fail | Each uses an attempt. One that has used them all is given up, with the reason from its latest unavailable call, or `none`. |
+
+- **Later rounds.** What's left of a half is a call of its own, which may be split again but is never joined with anything. The other requests are packed in order. Destinations keep the plan's order, and each one's calls are ordered by where their first requests stand in the plan. A run never waits, so pause between rounds yourself if a service needs that.
+- **One `next` is one round.** Make all of its calls first, since a call that you say nothing about uses an attempt. Hand in a late reply with the next round's, or by itself once the run is finished. It counts even if its request has ended.
+- **Refused rounds.** A call is known by its destination and its ids, in order. `next` fails with a `RoundError`: `:unknown_call` if a failure isn't for one of this round's calls, or else `:failed_twice` if two are for one call. You still have the run as it was.
+- **Comparing and saving.** A run can be compared and saved as a plan can, if your replies' values allow it too, and survives the same stores. For one that rounds numbers, also keep `attempts` and your values under 2^53. A damaged run is refused, or else still makes only calls that its plan allows.
+
+A round's time and memory grow roughly in proportion to the requests and the replies so far. Each request keeps its own copy of a reason, so give a short one and not a whole response.
 
 ## Upgrading
 Plans that an earlier version saved, as JSON or bytes, still open and make the same calls. To take this version, run the `stet add` command above again.

@@ -1,6 +1,7 @@
 // Looks up ten thousand words, most of them repeats, in two dictionaries that take limited batches.
-// The dictionaries are pretend ones, which answer backward, lose replies and sometimes misbehave.
-import batch_out { Batch, Limits, Outcome, Plan, Reply }
+// The dictionaries are pretend ones, which answer backward, lose replies, time out, and reject a
+// whole call for one word that they can't read.
+import batch_out { Batch, FailedCall, Failure, Limits, Plan, Reply, Run, RunOutcome }
 import random
 
 type Language = french | german
@@ -8,8 +9,6 @@ type Language = french | german
 data Lookup { language: Language, word: Text }
 
 type Translation = Reply<Language, Text, Text>
-
-const max_rounds = 5
 
 fn limits_of(language: Language) -> Limits {
   match language {
@@ -31,36 +30,44 @@ fn main() {
 
   Console.print("{lookups.size} lookups, {plan.too_large().size} too large to send")
 
-  // The replies of every round go to the first plan, so the outcomes cover the whole list.
-  var replies = List<Translation>(), report = plan.reassemble(replies)
-  for round in 1..=max_rounds {
-    if report.retry.is_empty() { break }
-    batches = report.retry.batches()
-    for batch in batches { replies.append(call_dictionary(batch, edit rng)) }
-    report = plan.reassemble(replies)
+  var run = Run<Lookup, Language, Text, Text>(plan, attempts: 3), round = 0
+  while not run.is_finished() {
+    calls = run.calls()
+    var replies = List<Translation>(), failed = List<FailedCall<Language, Text>>()
+    for call in calls {
+      replies.append(call_dictionary(call, edit rng)) catch failure {
+        failed.push(FailedCall(call, failure))
+      }
+    }
 
-    words = batches.sum(batch => batch.items.size)
+    run = run.next(replies, failed)
+    round += 1
+    words = calls.sum(call => call.items.size).with_noun("word", "words")
     Console.print(
-      "round {round}: {words.with_noun("word", "words")} in {batches.size.with_noun("call", "calls")}"
+      "round {round}: {words} in {calls.size.with_noun("call", "calls")}, {failed.size} failed"
     )
   }
 
-  for at, lookup in lookups.first_items(6) {
+  report = run.report()
+  for at, lookup in lookups.first_items(7) {
     Console.print(
       "{at}: {lookup.word.first_bytes(10)} in {lookup.language}: {describe(report.outcomes[at])}"
     )
   }
 
+  Console.print("given up: {report.outcomes.count(outcome => outcome is :given_up(_))}")
   for reply in report.conflicting { Console.print("conflicting: {reply.id} is {reply.value}") }
   for reply in report.unexpected { Console.print("unexpected: {reply.id} is {reply.value}") }
 }
 
-fn describe(outcome: Outcome<Text>) -> Text {
+fn describe(outcome: RunOutcome<Text>) -> Text {
   match outcome {
     :answered(translation) => translation
     :conflict => "the replies disagree"
-    :unanswered => "no reply"
+    :unanswered => "still to be sent"
     :too_large => "too large to send"
+    :rejected(reason) => "rejected ({reason})"
+    :given_up(reason) => "given up ({reason else "no reply"})"
   }
 }
 
@@ -71,6 +78,7 @@ fn sample_lookups(edit rng: random.Rng) -> List<Lookup> {
     Lookup { language: :german, word: "bank" },
     Lookup { language: :german, word: "long".repeat(200) },
     Lookup { language: :french, word: "word7" },
+    Lookup { language: :french, word: "w@rd" },
   ]
 
   while lookups.size < 10_000 {
@@ -86,6 +94,9 @@ fn call_dictionary(
   batch: Batch<Lookup, Language, Text>,
   edit rng: random.Rng,
 ) -> List<Translation> {
+  if rng.below(20) == 0 { fail Failure.unavailable("timeout") }
+  if batch.items.any(item => item.id.contains("@")) { fail Failure.rejected("not a word") }
+
   destination = batch.destination
   var replies = List<Translation>()
   for _, item in reverse batch.items {

@@ -22,7 +22,8 @@ fi
 mkdir readme demo tests
 sed -n '/^```stet$/,/^```$/p' "$package/README.md" | sed '/^```/d' > readme/main.stet
 stet run readme/main.stet > printed
-printf '%s\n' 'tea costs 250' 'jam got no reply' 'tea costs 250' | diff - printed
+printf '%s\n' 'tea costs 250' 'jam was given up: no reply' '??? was rejected: bad item' \
+  'tea costs 250' | diff - printed
 
 for file in $(cd "$package" && echo demo/* tests/*); do as_user "$file" > "$file"; done
 stet test demo
