@@ -61,7 +61,7 @@ pub fn Run.calls(self) -> List<Batch<Request, Destination, Id>> {
   var calls = List<Batch<Request, Destination, Id>>()
 
   // Narrowing to every position puts the queues in order.
-  ordered = @plan.narrowed_to(@plan.addresses)
+  ordered = @plan.narrowed_to(copy @plan.addresses)
   for destination, queue in ordered.queues { calls.append(@calls_to(destination, queue, replied)) }
 
   calls
@@ -77,16 +77,17 @@ pub fn Run.next(
 ) -> Run<Request, Destination, Id, Value> fails RoundError {
   calls = @calls()
   failures = failures_by_call(calls, failed_calls)
-  all_replies = @replies + replies
-  replied = addresses_of(all_replies)
 
-  var progress = @progress
+  // The next run gets copies, since the caller may keep this one.
+  var all_replies = copy @replies, progress = copy @progress
+  all_replies.extend(replies)
+  replied = addresses_of(all_replies)
   progress.retain((address, _) => not replied.has(address))
   for call in calls {
     @settle(edit progress, call, failures.get(key_of(call)), replied)
   }
 
-  Run { plan: @plan, attempts: @attempts, replies: all_replies, progress }
+  Run { plan: copy @plan, attempts: @attempts, replies: all_replies, progress }
 }
 
 // What the plan makes of all the replies so far, and why any request has ended without one.

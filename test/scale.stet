@@ -1,12 +1,13 @@
 // Runs long lists of the shapes that would be slowest if any step took quadratic time, which at
 // this length would be many minutes.
-import batch_out { Count, Limits, Outcome, Plan, Reply }
+import batch_out { Count, FailedCall, Limits, Outcome, Plan, Reply, Run, RunOutcome }
 import json
 
 const length = 200_000
 
 type NumberPlan = Plan<Int, Int, Int>
 type TextPlan = Plan<Int, Text, Text>
+type NumberRun = Run<Int, Int, Int, Int>
 
 data WrongAnswer { shape: Text }
 
@@ -69,6 +70,31 @@ fn run_sorted(shape: Str, destinations: Count) {
   Console.print("{shape}: {Clock.monotonic() - started}")
 }
 
+// Every call is unavailable once, and is then rejected. An even id is answered once it's alone.
+fn run_failing(shape: Str, destinations: Count, max_count: Count) {
+  started = Clock.monotonic()
+  requests = List.filled_by(length, n => n)
+  plan: NumberPlan =
+    Plan(requests, n => n, n => n % destinations, _ => 1, _ => Limits { max_count })
+
+  var latest = NumberRun(plan, attempts: 2), rounds = 1
+  latest = latest.next([], latest.calls().map(call => FailedCall(call, :unavailable("busy"))))
+  latest = json.decode<NumberRun>(json.encode(latest))
+  while not latest.is_finished() {
+    calls = latest.calls()
+    replies = calls
+      .filter(call => call.items.size == 1 and call.items[0].id % 2 == 0)
+      .map(call => Reply { destination: call.destination, id: call.items[0].id, value: 1 })
+    latest = latest.next(replies, calls.map(call => FailedCall(call, :rejected("no"))).reversed())
+    rounds += 1
+  }
+
+  expected: List<RunOutcome<Int>> =
+    requests.map(n => if n % 2 == 0 { :answered(1) } else { :rejected("no") })
+  if latest.report().outcomes != expected { fail WrongAnswer { shape } }
+  Console.print("{shape}, {rounds} rounds: {Clock.monotonic() - started}")
+}
+
 fn main() {
   run("many repeats", ids: 1000, destinations: 5, max_count: 100)
   run("one huge batch", ids: length, destinations: 1, max_count: length)
@@ -77,4 +103,7 @@ fn main() {
   run_conflict()
   run_sorted("sorted ids", destinations: 1)
   run_sorted("sorted destinations", destinations: length)
+  run_failing("one huge call fails", destinations: 1, max_count: length)
+  run_failing("a call each fails", destinations: 1, max_count: 1)
+  run_failing("a destination each fails", destinations: length, max_count: 100)
 }
