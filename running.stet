@@ -57,12 +57,26 @@ pub fn Run.new(
 // This round's calls. Destinations are in the plan's order, and each one's calls are ordered by
 // where their first requests stand in the plan.
 pub fn Run.calls(self) -> List<Batch<Request, Destination, Id>> {
+  claim every call in result { @plan.allows(call) }
+  claim every address: Address<Destination, Id> {
+    times_sent(result, address) == if @is_waiting(address) { 1 } else { 0 }
+  }
+
   replied = addresses_of(@replies)
   var calls = List<Batch<Request, Destination, Id>>()
 
   // Narrowing to every position puts the queues in order.
   ordered = @plan.narrowed_to(copy @plan.addresses)
-  for destination, queue in ordered.queues { calls.append(@calls_to(destination, queue, replied)) }
+  prove every address: Address<Destination, Id> { ordered.is_due(address) == @plan.is_due(address) }
+  for destination, queue in ordered.queues {
+    invariant every call in calls { ordered.allows(call) }
+    invariant every address: Address<Destination, Id> {
+      times_sent(calls, address)
+        == if @is_waiting(address) and not _rest.has(address.destination) { 1 } else { 0 }
+    }
+
+    calls.append(@calls_to(destination, queue, replied))
+  }
 
   calls
 }
@@ -124,12 +138,52 @@ fn Run.calls_to(
   queue: Queue<Request, Id>,
   replied: Set<Address<Destination, Id>>,
 ) -> List<Batch<Request, Destination, Id>> {
-  var calls = List<Batch<Request, Destination, Id>>()
-  for half, items in @waiting_by_half(destination, queue, replied) {
-    calls.append(packing.pack(destination, items, limits_within(half, queue.limits)))
+  claim every call in result { call.destination == destination and queue.allows(call) }
+  claim every address: Address<Destination, Id> {
+    times_sent(result, address)
+      == if address.destination == destination
+          and queue.is_due(address.id)
+          and not replied.has(address)
+          and @progress_of(address) is :waiting(_) {
+            1
+          } else {
+            0
+          }
   }
 
-  calls.sort_by_int(call => queue.entries.position(call.items[0].id) else panic("it was queued"))
+  groups = @waiting_by_half(destination, queue, replied)
+  var calls = List<Batch<Request, Destination, Id>>()
+  for half, entries in groups {
+    invariant every call in calls { call.destination == destination and queue.allows(call) }
+    invariant every address: Address<Destination, Id> {
+      times_sent(calls, address)
+        == if address.destination == destination
+            and queue.is_due(address.id)
+            and not replied.has(address)
+            and @progress_of(address) is :waiting(waiting)
+            and not _rest.has(waiting.half) {
+              1
+            } else {
+              0
+            }
+    }
+
+    group = Queue { limits: limits_within(half, queue.limits), entries }
+    calls.append(group.batches(destination))
+  }
+
+  queue.in_order(calls)
+}
+
+fn Queue.in_order<Request, Id, Destination: Owned + Key>(
+  self,
+  take calls: List<Batch<Request, Destination, Id>>,
+) -> List<Batch<Request, Destination, Id>> {
+  proved require every call in calls { call.items.size > 0 and @entries.has(call.items[0].id) }
+
+  claim is_permutation(result, old calls)
+
+  calls.sort_by_int(call => @entries.position(call.items[0].id) else panic("it isn't queued"))
   calls
 }
 
@@ -139,13 +193,28 @@ fn Run.waiting_by_half(
   destination: Destination,
   queue: Queue<Request, Id>,
   replied: Set<Address<Destination, Id>>,
-) -> Map<Half<Id>?, List<Item<Request, Id>>> {
-  var groups = Map<Half<Id>?, List<Item<Request, Id>>>()
+) -> Map<Half<Id>?, Map<Id, Entry<Request>>> {
+  claim every half, entries in result {
+    every id, entry in entries {
+      identical(queue.entries.get(id), some(entry))
+        and not replied.has(Address { destination, id })
+        and @progress_of(Address { destination, id }) is :waiting(waiting)
+        and waiting.half == half
+    }
+  }
+
+  claim every id, _ in queue.entries {
+    if not replied.has(Address { destination, id })
+        and @progress_of(Address { destination, id }) is :waiting(waiting) {
+      result.get(waiting.half) is some(entries) and entries.has(id)
+    }
+  }
+
+  var groups = Map<Half<Id>?, Map<Id, Entry<Request>>>()
   for id, entry in queue.entries {
     address = Address { destination, id }
     if not replied.has(address) and @progress_of(address) is :waiting(waiting) {
-      item = Item { id, request: entry.request, size: entry.size }
-      groups.get_or_insert(waiting.half, []).push(item)
+      groups.get_or_insert(waiting.half, Map()).put(id, entry)
     }
   }
 
@@ -209,5 +278,30 @@ fn Run.progress_of(self, address: Address<Destination, Id>) -> Progress<Id> {
 fn addresses_of<Destination: Owned + Copy + Key, Id: Owned + Copy + Key, Value: Owned>(
   replies: [Reply<Destination, Id, Value>],
 ) -> Set<Address<Destination, Id>> {
+  claim every address: Address<Destination, Id> {
+    result.has(address) == replies.any(reply => reply.is_for(address))
+  }
+
   Set.of(replies.map(reply => reply.address()))
+}
+
+// The claims above are written in terms of these definitions, which are never compiled.
+
+// Whether this is one of the plan's requests, and isn't too large, has no reply and hasn't ended.
+pub spec fn Run.is_waiting(self, address: Address<Destination, Id>) -> Bool {
+  @plan.is_due(address)
+    and not @replies.any(reply => reply.is_for(address))
+    and @progress_of(address) is :waiting(_)
+}
+
+// Whether a call is within its destination's limits, and holds only what was planned for it.
+pub spec fn Plan.allows(self, call: Batch<Request, Destination, Id>) -> Bool {
+  @queues.get(call.destination) is some(queue) and queue.allows(call)
+}
+
+spec fn Queue.allows<Request, Id, Destination: Owned>(
+  self,
+  call: Batch<Request, Destination, Id>,
+) -> Bool {
+  call.obeys(@limits) and every item in call.items { @holds(item) }
 }
