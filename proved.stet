@@ -1,8 +1,11 @@
 // This file is only here for its proofs. A generic function is proved for the types and closures
 // that the package gives it, so these calls supply some.
+
+part proofs/runs
+
 import ./batch_out {
-  Address, Amount, Limits, Outcome, Plan, Reply, SavedPlan, are_alike, order_is_ignored,
-  equal_plans_have_equal_batches, parts_are_equal, times_sent,
+  Address, Amount, Count, FailedCall, Limits, Outcome, Plan, Reply, Run, RunReport, SavedPlan,
+  are_alike, order_is_ignored, equal_plans_have_equal_batches, parts_are_equal, times_sent,
 }
 import bytes { Bytes }
 import json { Json }

@@ -89,6 +89,13 @@ pub fn Run.next(
   replies: [Reply<Destination, Id, Value>],
   failed_calls: [FailedCall<Destination, Id>],
 ) -> Run<Request, Destination, Id, Value> fails RoundError {
+  claim succeeds == are_failures_of(failed_calls, @calls())
+  claim if succeeds {
+    identical(result.plan, @plan)
+      and result.attempts == @attempts
+      and identical(result.replies, @replies + replies)
+  }
+
   calls = @calls()
   failures = failures_by_call(calls, failed_calls)
 
@@ -108,6 +115,20 @@ pub fn Run.next(
 pub fn Run.report<Request, Destination, Id, Value: Equal>(
   self,
 ) -> RunReport<Destination, Id, Value> {
+  spec by_plan = @plan.reassemble(@replies)
+
+  claim result.outcomes.size == @plan.addresses.size
+  claim every at, address in @plan.addresses {
+    identical(result.outcomes[at], @outcome_of(address, by_plan.outcomes[at]))
+  }
+
+  claim every at, address in @plan.addresses {
+    (result.outcomes[at] is :unanswered) == @is_waiting(address)
+  }
+
+  claim identical(result.unexpected, by_plan.unexpected)
+  claim identical(result.conflicting, by_plan.conflicting)
+
   report = @plan.reassemble(@replies)
   var outcomes = List<RunOutcome<Value>>()
   for at, address in @plan.addresses { outcomes.push(@outcome_of(address, report.outcomes[at])) }

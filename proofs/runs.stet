@@ -1,0 +1,55 @@
+// The laws of a whole run. Each function here takes a plan through any rounds at all, as a caller
+// would, and claims what the caller would see.
+part of proved
+
+pub type LookupRun = Run<Lookup, Text, Int, Text>
+
+pub data Round { replies: List<Reply<Text, Int, Text>>, failed_calls: List<FailedCall<Text, Int>> }
+
+// A run's answers, conflicts and unexpected replies are its plan's, for the replies of all rounds.
+pub fn report_after(
+  plan: Plan<Lookup, Text, Int>,
+  attempts: Count,
+  rounds: [Round],
+) -> RunReport<Text, Int, Text> {
+  spec by_plan = plan.reassemble(all_replies(rounds))
+
+  claim if succeeds {
+    result.unexpected == by_plan.unexpected and result.conflicting == by_plan.conflicting
+  }
+
+  claim if succeeds {
+    result.outcomes.size == by_plan.outcomes.size and every at, outcome in result.outcomes {
+      by_plan.outcomes[at] == match outcome {
+        :answered(value) => :answered(value)
+        :conflict => :conflict
+        :too_large => :too_large
+        :unanswered | :rejected(_) | :given_up(_) => :unanswered
+      }
+    }
+  }
+
+  var run = LookupRun(plan, attempts)
+  for at, round in rounds {
+    invariant identical(run.plan, plan)
+    invariant run.replies == rounds[..at].flat_map(done => done.replies)
+
+    run = run.next(round.replies, round.failed_calls)
+  }
+
+  prove run.replies == all_replies(rounds)
+  run.report()
+}
+
+fn all_replies(rounds: [Round]) -> List<Reply<Text, Int, Text>> {
+  rounds.flat_map(round => round.replies)
+}
+
+// A round sends each unanswered request once, and no other, even if the run has been damaged.
+pub proof fn a_round_asks_for_what_is_unanswered(run: LookupRun, at: Size) {
+  require at < run.plan.addresses.size
+
+  claim if run.calls() returns calls and run.report() returns report {
+    times_sent(calls, run.plan.addresses[at]) == Int(report.outcomes[at] is :unanswered)
+  }
+}
