@@ -4,8 +4,9 @@
 part proofs/runs
 
 import ./batch_out {
-  Address, Amount, Count, FailedCall, Limits, Outcome, Plan, Reply, Run, RunReport, SavedPlan,
-  are_alike, order_is_ignored, equal_plans_have_equal_batches, parts_are_equal, times_sent,
+  Address, Amount, Batch, Count, FailedCall, Limits, Outcome, Plan, Reply, Run, RunOutcome,
+  RunReport, SavedPlan, are_alike, carries, order_is_ignored, equal_plans_have_equal_batches,
+  parts_are_equal, times_sent,
 }
 import bytes { Bytes }
 import json { Json }

@@ -96,6 +96,26 @@ pub fn Run.next(
       and identical(result.replies, @replies + replies)
   }
 
+  // What becomes of a request with no reply is up to the call that held it, if one did.
+  claim if succeeds {
+    every address: Address<Destination, Id> {
+      result.has_reply(address)
+        or if @is_waiting(address) {
+          any call in @calls() {
+            carries(call, address)
+              and @leads_to(
+                address,
+                call.items.size,
+                failure_for(failed_calls, key_of(call)),
+                result.progress_of(address),
+              )
+          }
+        } else {
+          result.progress_of(address) == @progress_of(address)
+        }
+    }
+  }
+
   calls = @calls()
   failures = failures_by_call(calls, failed_calls)
 
@@ -104,7 +124,33 @@ pub fn Run.next(
   all_replies.extend(replies)
   replied = addresses_of(all_replies)
   progress.retain((address, _) => not replied.has(address))
-  for call in calls {
+  for at, call in calls {
+    invariant every address: Address<Destination, Id> {
+      replied.has(address)
+        or if times_sent(calls[..at], address) > 0 {
+          progress.get(address) is some(after) and any done in calls {
+            carries(done, address)
+              and @leads_to(
+                address,
+                done.items.size,
+                failure_for(failed_calls, key_of(done)),
+                after,
+              )
+          }
+        } else {
+          progress.get(address) == @progress.get(address)
+        }
+    }
+
+    prove every address: Address<Destination, Id> {
+      (times_sent(calls[..at + 1], address) > 0)
+        == (times_sent(calls[..at], address) > 0 or carries(call, address))
+    }
+
+    prove every address: Address<Destination, Id> {
+      if carries(call, address) { times_sent(calls, address) > 0 }
+    }
+
     @settle(edit progress, call, failures.get(key_of(call)), replied)
   }
 
@@ -124,6 +170,14 @@ pub fn Run.report<Request, Destination, Id, Value: Equal>(
 
   claim every at, address in @plan.addresses {
     (result.outcomes[at] is :unanswered) == @is_waiting(address)
+  }
+
+  claim every at, address in @plan.addresses {
+    match result.outcomes[at] {
+      :rejected(reason) => not @has_reply(address) and @progress_of(address) == :rejected(reason)
+      :given_up(reason) => not @has_reply(address) and @progress_of(address) == :given_up(reason)
+      else => true
+    }
   }
 
   claim identical(result.unexpected, by_plan.unexpected)
@@ -257,10 +311,32 @@ fn Run.settle(
   failure: Failure?,
   replied: Set<Address<Destination, Id>>,
 ) {
+  claim every address: Address<Destination, Id> {
+    if carries(call, address)
+        and not replied.has(address)
+        and @progress_of(address) is :waiting(_) {
+      progress.get(address) is some(after) and @leads_to(address, call.items.size, failure, after)
+    } else {
+      progress.get(address) == (old progress).get(address)
+    }
+  }
+
   left = call.items
     .map(item => Address { destination: call.destination, id: item.id })
     .filter(address => not replied.has(address))
+  prove every address: Address<Destination, Id> {
+    left.has(address) == (carries(call, address) and not replied.has(address))
+  }
+
   for at, address in left {
+    invariant every other: Address<Destination, Id> {
+      if left[..at].has(other) and @progress_of(other) is :waiting(_) {
+        progress.get(other) is some(after) and @leads_to(other, call.items.size, failure, after)
+      } else {
+        progress.get(other) == (old progress).get(other)
+      }
+    }
+
     if @progress_of(address) is :waiting(waiting) {
       progress[address] = match failure {
         none => waiting.after_attempt(@attempts, waiting.reason)
@@ -310,9 +386,59 @@ fn addresses_of<Destination: Owned + Copy + Key, Id: Owned + Copy + Key, Value: 
 
 // Whether this is one of the plan's requests, and isn't too large, has no reply and hasn't ended.
 pub spec fn Run.is_waiting(self, address: Address<Destination, Id>) -> Bool {
-  @plan.is_due(address)
-    and not @replies.any(reply => reply.is_for(address))
-    and @progress_of(address) is :waiting(_)
+  @plan.is_due(address) and not @has_reply(address) and @progress_of(address) is :waiting(_)
+}
+
+pub spec fn Run.has_reply(self, address: Address<Destination, Id>) -> Bool {
+  @replies.any(reply => reply.is_for(address))
+}
+
+// Whether a call of this many requests, with this failure or none, leaves one of them at `after`.
+// Of a new half, it says only how large it may be.
+spec fn Run.leads_to(
+  self,
+  address: Address<Destination, Id>,
+  count: Int,
+  failure: Failure?,
+  after: Progress<Id>,
+) -> Bool {
+  :waiting(before) = @progress_of(address) else return false
+  if failure is some(:rejected(why)) {
+    if count == 1 { return after == :rejected(why) }
+    return after is :waiting(split)
+      and split.half is some(half)
+      and half.size <= (count + 1) / 2
+      and split == Waiting { ..before, half }
+  }
+
+  reason = if failure is some(:unavailable(latest)) { some(latest) } else { before.reason }
+  if before.attempts_used + 1 >= @attempts { return after == :given_up(reason) }
+  after is :waiting(again)
+    and again.attempts_used == before.attempts_used + 1
+    and again.reason == reason
+    and again.half == before.half
+}
+
+// Whether a request's progress is borne out by how many attempts it has really had, and by whether
+// it has been rejected alone.
+internal spec fn Run.is_fair_to(
+  self,
+  address: Address<Destination, Id>,
+  attempts_made: Int,
+  was_rejected_alone: Bool,
+) -> Bool {
+  @has_reply(address) or match @progress_of(address) {
+    :waiting(waiting) => waiting.attempts_used <= attempts_made
+    :rejected(_) => was_rejected_alone
+    :given_up(_) => @attempts <= attempts_made
+  }
+}
+
+pub spec fn carries<Request: Owned, Destination: Owned + Key, Id: Owned + Key>(
+  call: Batch<Request, Destination, Id>,
+  address: Address<Destination, Id>,
+) -> Bool {
+  call.destination == address.destination and call.items.any(item => item.id == address.id)
 }
 
 // Whether a call is within its destination's limits, and holds only what was planned for it.

@@ -53,3 +53,54 @@ pub proof fn a_round_asks_for_what_is_unanswered(run: LookupRun, at: Size) {
     times_sent(calls, run.plan.addresses[at]) == Int(report.outcomes[at] is :unanswered)
   }
 }
+
+// A request's outcome, and what happened to it by the caller's own count.
+pub data Witnessed { outcome: RunOutcome<Text>, attempts_made: Int, was_rejected_alone: Bool }
+
+// No request is blamed for its neighbors.
+pub fn watch_request(
+  plan: Plan<Lookup, Text, Int>,
+  attempts: Count,
+  rounds: [Round],
+  at: Size,
+) -> Witnessed {
+  require at < plan.addresses.size
+
+  claim if succeeds and result.outcome is :rejected(_) { result.was_rejected_alone }
+  claim if succeeds and result.outcome is :given_up(_) { result.attempts_made >= attempts }
+
+  address = plan.addresses[at]
+  var run = LookupRun(plan, attempts), attempts_made = 0, was_rejected_alone = false
+  for round in rounds {
+    invariant identical(run.plan, plan) and run.attempts == attempts
+    invariant run.is_fair_to(address, attempts_made, was_rejected_alone)
+
+    calls = run.calls()
+    if calls.any(call => holds(call, address) and not round.rejects(call)) { attempts_made += 1 }
+    if calls.any(call => holds(call, address) and round.rejects(call) and call.items.size == 1) {
+      was_rejected_alone = true
+    }
+
+    run = run.next(round.replies, round.failed_calls)
+  }
+
+  Witnessed { outcome: run.report().outcomes[at], attempts_made, was_rejected_alone }
+}
+
+fn holds(call: Batch<Lookup, Text, Int>, address: Address<Text, Int>) -> Bool {
+  claim result == carries(call, address)
+
+  call.destination == address.destination and call.items.any(item => item.id == address.id)
+}
+
+fn Round.rejects(self, call: Batch<Lookup, Text, Int>) -> Bool {
+  claim result
+    == any failed in @failed_calls { failed.is_for(call) and failed.failure is :rejected(_) }
+
+  ids = call.items.map(item => item.id)
+  @failed_calls.any(
+    failed => failed.destination == call.destination
+      and failed.ids == ids
+      and failed.failure is :rejected(_)
+  )
+}
