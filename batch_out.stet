@@ -6,7 +6,7 @@ pub module
 // The lookups in `narrowed_to` are safe because of Plan's claims, so `stet add` proves those again.
 must not panic
 
-part failures, reassembly, running, saving, proofs/lemmas
+part failures, reassembly, running, saving, proofs/finishing, proofs/lemmas
 
 import bytes { Bytes }
 import json { Json }

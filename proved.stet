@@ -5,8 +5,8 @@ part proofs/runs
 
 import ./batch_out {
   Address, Amount, Batch, Count, FailedCall, Limits, Outcome, Plan, Reply, Run, RunOutcome,
-  RunReport, SavedPlan, are_alike, carries, order_is_ignored, equal_plans_have_equal_batches,
-  parts_are_equal, times_sent,
+  RunReport, SavedPlan, are_alike, carries, each_round_brings_the_end_nearer, log2_up,
+  order_is_ignored, equal_plans_have_equal_batches, parts_are_equal, times_sent,
 }
 import bytes { Bytes }
 import json { Json }

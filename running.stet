@@ -58,6 +58,7 @@ pub fn Run.new(
 // where their first requests stand in the plan.
 pub fn Run.calls(self) -> List<Batch<Request, Destination, Id>> {
   claim every call in result { @plan.allows(call) }
+  claim every call in result { @keeps_halves_apart(call) }
   claim every address: Address<Destination, Id> {
     times_sent(result, address) == if @is_waiting(address) { 1 } else { 0 }
   }
@@ -70,6 +71,7 @@ pub fn Run.calls(self) -> List<Batch<Request, Destination, Id>> {
   prove every address: Address<Destination, Id> { ordered.is_due(address) == @plan.is_due(address) }
   for destination, queue in ordered.queues {
     invariant every call in calls { ordered.allows(call) }
+    invariant every call in calls { @keeps_halves_apart(call) }
     invariant every address: Address<Destination, Id> {
       times_sent(calls, address)
         == if @is_waiting(address) and not _rest.has(address.destination) { 1 } else { 0 }
@@ -214,6 +216,7 @@ fn Run.calls_to(
   replied: Set<Address<Destination, Id>>,
 ) -> List<Batch<Request, Destination, Id>> {
   claim every call in result { call.destination == destination and queue.allows(call) }
+  claim every call in result { @keeps_halves_apart(call) }
   claim every address: Address<Destination, Id> {
     times_sent(result, address)
       == if address.destination == destination
@@ -230,6 +233,7 @@ fn Run.calls_to(
   var calls = List<Batch<Request, Destination, Id>>()
   for half, entries in groups {
     invariant every call in calls { call.destination == destination and queue.allows(call) }
+    invariant every call in calls { @keeps_halves_apart(call) }
     invariant every address: Address<Destination, Id> {
       times_sent(calls, address)
         == if address.destination == destination
@@ -432,6 +436,18 @@ internal spec fn Run.is_fair_to(
     :rejected(_) => was_rejected_alone
     :given_up(_) => @attempts <= attempts_made
   }
+}
+
+// Whether a call's requests are all in one half, which is at least as large, or else are in none.
+spec fn Run.keeps_halves_apart(self, call: Batch<Request, Destination, Id>) -> Bool {
+  every item in call.items {
+    @half_of(call.destination, item.id) == @half_of(call.destination, call.items[0].id)
+      and if @half_of(call.destination, item.id) is some(half) { call.items.size <= half.size }
+  }
+}
+
+spec fn Run.half_of(self, destination: Destination, id: Id) -> Half<Id>? {
+  if @progress_of(Address { destination, id }) is :waiting(waiting) { waiting.half } else { none }
 }
 
 pub spec fn carries<Request: Owned, Destination: Owned + Key, Id: Owned + Key>(

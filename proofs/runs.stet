@@ -104,3 +104,47 @@ fn Round.rejects(self, call: Batch<Lookup, Text, Int>) -> Bool {
       and failed.failure is :rejected(_)
   )
 }
+
+// Every run finishes. However many rounds are handed back, only so many of them make calls.
+pub fn rounds_with_calls(plan: Plan<Lookup, Text, Int>, attempts: Count, rounds: [Round]) -> Int {
+  claim result <= attempts + log2_up(Set.of(plan.addresses).size)
+
+  distinct = Set.of(plan.addresses).keys()
+  var run = LookupRun(plan, attempts), count = 0
+  for round in rounds {
+    invariant identical(run.plan, plan)
+    invariant count <= attempts + log2_up(distinct.size)
+    invariant every address: Address<Text, Int> {
+      run.rounds_left(address, distinct.size) <= attempts + log2_up(distinct.size) - count
+    }
+
+    calls = run.calls()
+    next = run.next(round.replies, round.failed_calls) catch _ { continue }
+    prove every address: Address<Text, Int> {
+      next.rounds_left(address, distinct.size)
+        <= max(run.rounds_left(address, distinct.size) - 1, 0)
+    } by {
+      each_round_brings_the_end_nearer(run, round.replies, round.failed_calls, distinct, address)
+    }
+
+    if calls.first() is some(call) {
+      spec first = Address { destination: call.destination, id: call.items[0].id }
+      prove times_sent(calls, first) > 0
+      prove run.rounds_left(first, distinct.size) > 0
+      count += 1
+    }
+
+    run = next
+  }
+
+  count
+}
+
+// The bound above is no looser than it says.
+pub proof fn log2_up_is_the_least_power(n: Int) {
+  decreases max(n, 0)
+  claim n <= 1 << log2_up(n)
+  claim log2_up(n) == 0 or 1 << (log2_up(n) - 1) < n
+
+  if n > 1 { log2_up_is_the_least_power((n + 1) / 2) }
+}
