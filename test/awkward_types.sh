@@ -13,7 +13,7 @@ stet add "$package" local/batch_out
 
 mkdir src
 cat > src/main.stet <<'END'
-import local/batch_out { Limits, Plan, Reply }
+import local/batch_out { FailedCall, Limits, Plan, Reply, Run }
 
 type Query = word(Text) | both(List<Query>)
 data Search { query: Query, boost: F64, filters: Map<Text, Int> }
@@ -46,9 +46,16 @@ fn main() {
   for outcome in plan.reassemble(replies).outcomes {
     if outcome is :answered(found) { Console.print("{found.hits}") }
   }
+
+  // The call holds a NaN, and so doesn't equal itself, but its failure is still matched to it.
+  var run = Run<Search, Int, Query, Roughly>(plan, attempts: 1)
+  run = run.next([], run.calls().map(call => FailedCall(call, :rejected("no"))))
+  if run.report().outcomes is [_, :rejected(reason)] { Console.print(reason) }
+  run = run.next(replies, [])
+  if run.report().outcomes is [_, :answered(found)] { Console.print("{found.hits}") }
 }
 END
 
 stet release
 out/main > printed
-printf '%s\n' 7 7 | diff - printed
+printf '%s\n' 7 7 no 7 | diff - printed
