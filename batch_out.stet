@@ -3,7 +3,8 @@
 
 pub module
 
-// The lookups in `narrowed_to` are safe because of Plan's claims, so `stet add` proves those again.
+// The lookups in `narrowed_to`, `in_order` and `Run.report` are safe because of claims, so
+// `stet add` proves those again.
 must not panic
 
 part failures, reassembly, running, saving, proofs/finishing, proofs/lemmas

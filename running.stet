@@ -218,15 +218,12 @@ fn Run.calls_to(
   claim every call in result { call.destination == destination and queue.allows(call) }
   claim every call in result { @keeps_halves_apart(call) }
   claim every address: Address<Destination, Id> {
-    times_sent(result, address)
-      == if address.destination == destination
-          and queue.is_due(address.id)
-          and not replied.has(address)
-          and @progress_of(address) is :waiting(_) {
-            1
-          } else {
-            0
-          }
+    times_sent(result, address) == Int(
+      address.destination == destination
+        and queue.is_due(address.id)
+        and not replied.has(address)
+        and @progress_of(address) is :waiting(_)
+    )
   }
 
   groups = @waiting_by_half(destination, queue, replied)
@@ -235,16 +232,13 @@ fn Run.calls_to(
     invariant every call in calls { call.destination == destination and queue.allows(call) }
     invariant every call in calls { @keeps_halves_apart(call) }
     invariant every address: Address<Destination, Id> {
-      times_sent(calls, address)
-        == if address.destination == destination
-            and queue.is_due(address.id)
-            and not replied.has(address)
-            and @progress_of(address) is :waiting(waiting)
-            and not _rest.has(waiting.half) {
-              1
-            } else {
-              0
-            }
+      times_sent(calls, address) == Int(
+        address.destination == destination
+          and queue.is_due(address.id)
+          and not replied.has(address)
+          and @progress_of(address) is :waiting(waiting)
+          and not _rest.has(waiting.half)
+      )
     }
 
     group = Queue { limits: limits_within(half, queue.limits), entries }
@@ -254,6 +248,7 @@ fn Run.calls_to(
   queue.in_order(calls)
 }
 
+// Orders calls by where their first requests stand in this queue.
 fn Queue.in_order<Request, Id, Destination: Owned + Key>(
   self,
   take calls: List<Batch<Request, Destination, Id>>,
