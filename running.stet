@@ -323,9 +323,6 @@ fn Run.settle(
   left = call.items
     .map(item => Address { destination: call.destination, id: item.id })
     .filter(address => not replied.has(address))
-  prove every address: Address<Destination, Id> {
-    left.has(address) == (carries(call, address) and not replied.has(address))
-  }
 
   for at, address in left {
     invariant every other: Address<Destination, Id> {

@@ -72,7 +72,6 @@ pub fn watch_request(
   address = plan.addresses[at]
   var run = LookupRun(plan, attempts), attempts_made = 0, was_rejected_alone = false
   for round in rounds {
-    invariant identical(run.plan, plan) and run.attempts == attempts
     invariant run.is_fair_to(address, attempts_made, was_rejected_alone)
 
     calls = run.calls()
@@ -112,8 +111,6 @@ pub fn rounds_with_calls(plan: Plan<Lookup, Text, Int>, attempts: Count, rounds:
   distinct = Set.of(plan.addresses).keys()
   var run = LookupRun(plan, attempts), count = 0
   for round in rounds {
-    invariant identical(run.plan, plan)
-    invariant count <= attempts + log2_up(distinct.size)
     invariant every address: Address<Text, Int> {
       run.rounds_left(address, distinct.size) <= attempts + log2_up(distinct.size) - count
     }
@@ -129,7 +126,6 @@ pub fn rounds_with_calls(plan: Plan<Lookup, Text, Int>, attempts: Count, rounds:
 
     if calls.first() is some(call) {
       spec first = Address { destination: call.destination, id: call.items[0].id }
-      prove times_sent(calls, first) > 0
       prove run.rounds_left(first, distinct.size) > 0
       count += 1
     }
