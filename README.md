@@ -109,9 +109,9 @@ Replies count first, even from a failed call. Then, for each call's requests tha
 A round's time and memory grow roughly in proportion to the requests and the replies so far. Each request keeps its own copy of a reason, so give a short one and not a whole response.
 
 ## Upgrading
-Plans that an earlier version saved, as JSON or bytes, still open and make the same calls. To take this version, run the `stet add` command above again.
+Plans that an earlier version saved, as JSON or bytes, still open and make the same calls. To take this version, run the `stet add` command above again. Runs add no step: a program that uses only plans builds and behaves as before.
 
-If your program saves plans and has recorded its types in saved/, stet then stops it with an `old-bytes` error, because a plan's JSON is written differently. Run this once from your project's folder, and commit saved/:
+If your program saves plans, and recorded its types in saved/ with a version that wrote every limit in JSON, stet then stops it with an `old-bytes` error, because a plan's JSON is written differently. Run this once from your project's folder, and commit saved/:
 
 ```sh
 stet accept src/main.stet from_deps/local_batch_out/batch_out.Plan:same
@@ -138,22 +138,31 @@ Earlier versions wrote a limit that was left out as the largest Int. If a store 
 - A plan's saved form, a `SavedPlan`, is never refused and gives an equal plan, whatever order its Maps come back in. A `SavedPlan` that's written as JSON or bytes reads back equal. One that lists a position without its request, or a request without a position, is always refused.
 - The package's own code doesn't panic.
 
+Of runs:
+- Every run finishes, whatever is handed back. With n distinct requests, the rounds that make calls number at most the attempts plus log2(n), rounded up.
+- A request ends as rejected only if a call that held it alone was rejected, and as given up only after it has been sent `attempts` times in calls that weren't rejected.
+- A run's answers, conflicts, requests that are too large, and unexpected and conflicting replies are just those that its plan gives for all the replies so far.
+- Each round sends every unanswered request once, and nothing else. No call is empty or over its plan's limits, and each holds the requests that were planned. That's so for any run, even a damaged one.
+- A round is refused just when a failure isn't for one of its calls, or two are for one call.
+
 ### Where the proofs stop
-- **Types.** The code is generic, and the proofs are checked for the types and functions that proved.stet, the demo and test/scale.stet give it. Shuffling is proved for text, floats, a variant that holds a record, a list and a Map, and a type whose own `==` leaves out a field. It and the rule for conflicts are false for an `==` that means "near enough". That equal plans act alike is proved for text values. That, which plans are equal, and saving are proved for requests that hold no float or Map.
+- **Types.** The code is generic, and the proofs are checked for the types and functions that proved.stet, the demo and test/scale.stet give it. Shuffling is proved for text, floats, a variant that holds a record, a list and a Map, and a type whose own `==` leaves out a field. It and the rule for conflicts are false for an `==` that means "near enough". That equal plans act alike is proved for text values. That, which plans are equal, and saving are proved for requests that hold no float or Map. The first three rules of runs are proved for record requests, text destinations and values, and whole-number ids.
 - **Your four functions** are taken to give the same answer each time. They can still panic, and so can your own `==`, or comparing a recursive value that's too deep for the stack.
 - **Saving** as JSON, or with requests that are records, is proved in two halves: from a plan to its `SavedPlan` and back, and from that to JSON or bytes and back. The prover doesn't follow those through both at once.
 - **Maps.** That equal plans act alike assumes that no code can see how a Map is hashed.
 
-To rule out panics, `stet add` proves some of these claims again, which takes about 15 seconds the first time. Your first release also does so for your own types, in about as long.
+To rule out panics, `stet add` proves some of these claims again, which takes about a minute the first time. Your first release also does so for your own types, which takes from 20 seconds to over a minute.
 
 ## What's only tested
 - That a format joins the two halves of saving where they're proved apart, that sorting a JSON text's members only reorders Maps, and that plans from the first version still open. test/upgrade.sh takes a program that saved plans with that version through the command above, and opens its old bytes. It also checks that the command is needed only once.
 - That a plan comes back the same from a store that rounds numbers. tests/rounding.tests draws plans with any numbers under 2^53, and any limits left out.
+- Of a run: that its first calls are the plan's batches, which requests go in which half, that each half is one call and is never joined, how the rest are packed, the order of the calls, and that the order of failures doesn't matter.
+- Comparing and saving runs, through the same stores as plans.
 - Which reports are equal, which of several equal replies is the answer, and what a NaN or an inexact `==` does.
 - That your functions' failures are passed on, and that sizes and limits aren't asked for twice.
 - Time. test/scale.stet runs 200,000 requests in the worst shapes that we know of.
 - Use from another project. test/separate_project.sh checks that `stet add` warns of no panics, and runs the example above and all of tests/ from there. test/awkward_types.sh releases a program with recursive ids, a NaN, an inexact `==` and functions that have effects.
 
-tests/model.tests also compares batches, reports, retries and `==` with a slow, plain model.
+tests/model.tests also compares batches, reports, retries and `==` with a slow, plain model, and tests/run_model.tests does so for a run's calls and outcomes.
 
 When a saved plan is read, it's checked at run time that its positions and requests agree, and that its sizes and limits are in range. Your functions aren't saved, so a request, size or limit that has been edited is taken as it's found, and a `max_count` or `max_size` that has been deleted counts as left out.
