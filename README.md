@@ -79,7 +79,7 @@ This prints `tea costs 250`, `jam was given up: no reply`, `??? was rejected: ba
 - **Saving.** A plan is plain data. You can copy it, and write it as JSON or bytes if your request, destination and id types allow that. Read back, it equals the original and makes the same calls in the same order, even if your store sorts the members of JSON objects, or rounds their numbers to 64-bit floats as JavaScript and jq 1.6 do. A limit that's left out isn't written in JSON, in a plan or in a record of your own.
 - **Stores that round numbers.** If a plan goes through one, keep your own numbers under 2^53: its limits, its sizes, and any in its requests, destinations and ids. Larger ones read back exactly only if nothing has rounded them. Otherwise the plan may be refused, or open with other numbers. The store also mustn't write a whole number with an exponent, as in `1e3`, which Stet's reader refuses.
 
-Time and memory grow in proportion to the requests and replies. The whole demo takes about 10 ms.
+Time and memory grow in proportion to the requests and replies. The whole demo takes about 40 ms.
 
 ## Runs
 | Call | What it gives |
