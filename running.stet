@@ -83,7 +83,11 @@ pub fn Run.calls(self) -> List<Batch<Request, Destination, Id>> {
   calls
 }
 
-pub fn Run.is_finished(self) -> Bool { @calls().is_empty() }
+pub fn Run.is_finished(self) -> Bool {
+  claim result == (@calls().size == 0)
+
+  @calls().is_empty()
+}
 
 // The run after this round. A reply counts whichever round it's for, even if the run is finished.
 pub fn Run.next(
