@@ -1,7 +1,7 @@
 # Notes
 
 ## Open questions
-None.
+- **What should a list of values do if it's shorter or longer than its call?** The ticket on answers by position doesn't say. We refuse it whole (rule 22). Nothing shows where a value was dropped or added, so pairing any of them could give a request its neighbor's answer, against rule 3. If a service is known to leave off only its last places, its client can add those blanks.
 
 ## Rules that must always hold
 1. Each distinct request is in exactly one batch, for its own destination, or else it's reported as too large. Nothing else is sent.
@@ -14,7 +14,7 @@ None.
 8. Whatever README.md says that I can do with the package, I can do from a separate project that imports it.
 9. Equal plans give the same batches in the same order, and the same report for the same replies.
 10. A plan that's read back equals the original and behaves like it, even if a store has sorted its JSON's members. If my own numbers are under 2^53, that also holds if the store has rounded every number to a 64-bit float.
-11. No request, reply, failed call, saved plan or saved run makes the package's own code panic, unless it's a recursive value that's too deep to compare.
+11. No request, reply, list of values, failed call, saved plan or saved run makes the package's own code panic, unless it's a recursive value that's too deep to compare.
 12. Plans that an earlier version saved still open, and make the same calls. Nobody has to give up old data to upgrade.
 13. Every run finishes, whatever the services do. With n distinct requests, the rounds that make calls number at most the attempts plus log2(n), rounded up.
 14. No request is blamed for its neighbors. It ends as rejected only if a call that held it alone was rejected, and as given up only when it has used all its attempts.
@@ -22,6 +22,10 @@ None.
 16. Each round sends, once, every distinct request that has no reply, hasn't ended and isn't too large. What's left of a half is never joined with anything.
 17. A round with a failure for something that isn't one of its calls, or with two for one call, is refused whole. The order of failures doesn't matter.
 18. Rules 9 and 10 hold for runs too. A damaged run is refused, or else still makes only calls that its plan allows.
+19. In a call's list of values, each value answers the request in the same place. Its reply has the call's destination and that request's id, and the replies are in the call's order.
+20. A reply that's made from a list counts just as the same reply would if it had come with its id.
+21. A blank is never an answer, and never makes a conflict. A value of my own that means "not found" is still an answer.
+22. A list is refused just when it doesn't have one place for each of its call's requests, and then it gives no replies.
 
 ## Other rules
 - A reply to a request that was too large is unexpected, and the request stays too large.
