@@ -7,7 +7,7 @@ pub module
 // `stet add` proves those again.
 must not panic
 
-part failures, reassembly, running, saving, proofs/finishing, proofs/lemmas
+part by_position, failures, reassembly, running, saving, proofs/finishing, proofs/lemmas
 
 import bytes { Bytes }
 import json { Json }
