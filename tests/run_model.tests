@@ -1,5 +1,5 @@
 // Compares a run with a slow, plain version of its rules, which keeps each half as a list.
-import batch_out { FailedCall, Failure, Run, RunOutcome }
+import batch_out { Batch, FailedCall, Failure, Place, Run, RunOutcome, replies_to }
 import bytes { Bytes }
 import json { Json }
 import random
@@ -88,6 +88,18 @@ fn draw_reply(edit rng: random.Rng) -> Answer {
   Answer { destination: Host.all[rng.below(3)], id: rng.below(6), value: rng.below(5) == 0 }
 }
 
+fn draw_place(edit rng: random.Rng) -> Place<Bool> {
+  if rng.below(2) == 0 { :blank } else { :value(rng.below(5) == 0) }
+}
+
+// The first value answers the first request, and the rest answer the rest.
+fn model_replies(requests: [Request], places: [Place<Bool>]) -> List<Answer> {
+  request = requests.first() else return []
+  rest = model_replies(requests[1..], places[1..])
+  :value(value) = places[0] else return rest
+  [Answer { destination: request.host, id: request.id, value }] + rest
+}
+
 fn draw_failure(edit rng: random.Rng) -> Failure? {
   match rng.below(4) {
     0 => none
@@ -98,7 +110,13 @@ fn draw_failure(edit rng: random.Rng) -> Failure? {
 
 data Job is Json, Bytes { run: RealRun }
 
-fn expect_agreement(requests: [Request], capacities: [Capacity; 3], attempts: Attempts, seed: u64) {
+fn expect_agreement(
+  requests: [Request],
+  capacities: [Capacity; 3],
+  attempts: Attempts,
+  seed: u64,
+  lists_per_round: Size = 0,
+) {
   plan = model.plan_of(requests, capacities)
   var run: RealRun = Run(plan, attempts), slow = Model { requests, capacities, attempts }
   var rng = random.new(seed)
@@ -107,13 +125,28 @@ fn expect_agreement(requests: [Request], capacities: [Capacity; 3], attempts: At
   var max_rounds = Int(attempts)
   while 2.pow(max_rounds - attempts) < firsts(requests).size { max_rounds += 1 }
 
+  var calls_so_far = List<Batch<Request, Host, Small>>()
+
   // The last rounds only bring late replies.
   for round in 0..max_rounds + 2 {
     calls = run.calls()
     expect calls.map(call => call.requests()) == slow.calls.map(call => call.requests)
     expect round < max_rounds or run.is_finished()
 
-    replies = List.filled_by(rng.below(4), _ => draw_reply(edit rng))
+    var replies = List.filled_by(rng.below(4), _ => draw_reply(edit rng))
+    var slow_replies = copy replies
+
+    // A list may be for a call that fails, that has had a list already, or that's long past.
+    calls_so_far.extend(calls)
+    for _ in 0..lists_per_round {
+      call = rng.choice(calls_so_far) else break
+      places = call.items.map(_ => draw_place(edit rng))
+      replies.append(replies_to(call, places))
+      slow_replies.append(model_replies(call.requests(), places))
+    }
+
+    expect replies == slow_replies
+
     failures = calls.map(_ => draw_failure(edit rng))
     var failed = List<FailedCall<Host, Small>>()
     for at, call in calls { failed.push(FailedCall(call, failures[at] else continue)) }
@@ -123,7 +156,7 @@ fn expect_agreement(requests: [Request], capacities: [Capacity; 3], attempts: At
     run = run.next(replies, failed)
     expect run == in_order
 
-    slow.end_round(replies, failures)
+    slow.end_round(slow_replies, failures)
     expect run.report().outcomes == requests.map(request => slow.outcome(request))
     expect run.report().unexpected == plan.reassemble(slow.replies).unexpected
     expect run.report().conflicting == plan.reassemble(slow.replies).conflicting
@@ -143,10 +176,25 @@ test "runs agree with the model, in any order of failures, and when saved after 
   expect_agreement(requests, capacities, attempts, seed)
 }
 
+test "runs agree with the model when lists of values are mixed with other replies" (
+  requests: List<Request>,
+  capacities: [Capacity; 3],
+  attempts: Attempts,
+  seed: u64,
+) {
+  expect_agreement(requests, capacities, attempts, seed, lists_per_round: 2)
+}
+
 // Drawn sizes seldom leave room for a call that can be split twice.
 test "runs with full calls agree with the model" (attempts: Attempts, seed: u64) {
   var requests = Host.all.flat_map(host => List.filled_by(6, id => Request { host, id, size: 1 }))
   var rng = random.new(seed)
   rng.shuffle(edit requests)
-  expect_agreement(requests, [Capacity { count: 4, size: 5 }; 3], attempts, seed)
+  expect_agreement(
+    requests,
+    [Capacity { count: 4, size: 5 }; 3],
+    attempts,
+    seed,
+    lists_per_round: each(0, 2),
+  )
 }
