@@ -1,6 +1,8 @@
 // Runs long lists of the shapes that would be slowest if any step took quadratic time, which at
 // this length would be many minutes.
-import batch_out { Count, FailedCall, Limits, Outcome, Plan, Reply, Run, RunOutcome }
+import batch_out {
+  Count, FailedCall, Limits, Outcome, Place, Plan, Reply, Run, RunOutcome, replies_to,
+}
 import json
 
 const length = 200_000
@@ -95,6 +97,24 @@ fn run_failing(shape: Str, destinations: Count, max_count: Count) {
   Console.print("{shape}, {rounds} rounds: {Clock.monotonic() - started}")
 }
 
+// Each call is answered with a list, in which an odd request's place is blank.
+fn run_by_position(shape: Str, max_count: Count) {
+  started = Clock.monotonic()
+  requests = List.filled_by(length, n => n)
+  plan: NumberPlan = Plan(requests, n => n, _ => 0, _ => 1, _ => Limits { max_count })
+
+  var replies = List<Reply<Int, Int, Int>>()
+  for call in plan.batches() {
+    places = call.requests().map(n => if n % 2 == 0 { Place.value(-n) } else { :blank })
+    replies.append(replies_to(call, places))
+  }
+
+  expected: List<Outcome<Int>> =
+    requests.map(n => if n % 2 == 0 { :answered(-n) } else { :unanswered })
+  if plan.reassemble(replies).outcomes != expected { fail WrongAnswer { shape } }
+  Console.print("{shape}: {Clock.monotonic() - started}")
+}
+
 fn main() {
   run("many repeats", ids: 1000, destinations: 5, max_count: 100)
   run("one huge batch", ids: length, destinations: 1, max_count: length)
@@ -106,4 +126,6 @@ fn main() {
   run_failing("one huge call fails", destinations: 1, max_count: length)
   run_failing("a call each fails", destinations: 1, max_count: 1)
   run_failing("a destination each fails", destinations: length, max_count: 100)
+  run_by_position("one huge list", max_count: length)
+  run_by_position("a list each", max_count: 1)
 }
