@@ -19,6 +19,31 @@ pub fn replies_to<Request: Owned, Destination: Owned + Copy, Id: Owned + Copy, V
   call: Batch<Request, Destination, Id>,
   places: [Place<Value>],
 ) -> List<Reply<Destination, Id, Value>> fails WrongLength {
+  claim succeeds == (places.size == call.items.size)
+  claim if succeeds { result.size == values_in(places) }
+
+  // Each value's reply comes just after those of the values before it.
+  claim if succeeds {
+    every at, place in places {
+      if place is :value(value) {
+        identical(result[values_in(places[..at])], Reply {
+          destination: call.destination,
+          id: call.items[at].id,
+          value,
+        })
+      }
+    }
+  }
+
+  // Each reply comes from a value, and is for the request in that value's place.
+  claim if succeeds {
+    every reply in result {
+      identical(reply.destination, call.destination) and any at in 0..places.size {
+        identical(reply.id, call.items[at].id) and identical(places[at], :value(reply.value))
+      }
+    }
+  }
+
   // Nothing shows where a place was dropped or added, so any value might be a neighbor's.
   if places.size != call.items.size {
     fail WrongLength { requests: call.items.size, places: places.size }
@@ -32,4 +57,10 @@ pub fn replies_to<Request: Owned, Destination: Owned + Copy, Id: Owned + Copy, V
   }
 
   replies
+}
+
+// The claims above are written in terms of this definition, which is never compiled.
+
+spec fn values_in<Value: Owned>(places: [Place<Value>]) -> Int {
+  places.count(place => place is :value(_))
 }
