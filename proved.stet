@@ -1,12 +1,12 @@
 // This file is only here for its proofs. A generic function is proved for the types and closures
 // that the package gives it, so these calls supply some.
 
-part proofs/runs
+part proofs/lists, proofs/runs
 
 import ./batch_out {
-  Address, Amount, Batch, Count, FailedCall, Limits, Outcome, Plan, Reply, Run, RunOutcome,
+  Address, Amount, Batch, Count, FailedCall, Limits, Outcome, Place, Plan, Reply, Run, RunOutcome,
   RunReport, SavedPlan, are_alike, carries, each_round_brings_the_end_nearer, log2_up,
-  order_is_ignored, equal_plans_have_equal_batches, parts_are_equal, times_sent,
+  order_is_ignored, equal_plans_have_equal_batches, parts_are_equal, replies_to, times_sent,
 }
 import bytes { Bytes }
 import json { Json }
