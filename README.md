@@ -108,8 +108,39 @@ Replies count first, even from a failed call. Then, for each call's requests tha
 
 A round's time and memory grow roughly in proportion to the requests and the replies so far. Each request keeps its own copy of a reason, so give a short one and not a whole response.
 
+## Answers by position
+If a service answers with a bare list of values, in the order that you asked, `replies_to(call, places)` makes the replies. The call can be a plan's batch or a run's call.
+
+```stet
+import local/batch_out { Limits, Place, Plan, replies_to }
+
+// Your own call goes here. This service gives `none` for a word that it couldn't deal with.
+fn translate(words: [Text]) -> List<Text?> {
+  words.map(word => if word == "tea" { some("thé") } else { none })
+}
+
+fn main() {
+  words: List<Text> = ["tea", "???", "tea"]
+  plan = Plan(words, word => word, _ => "french", _ => 1, _ => Limits {})
+  replies = plan.batches().flat_map(call => {
+    found = translate(call.requests())
+    replies_to(call, found.map(one => if one is some(word) { Place.value(word) } else { :blank }))
+  })
+
+  for outcome in plan.reassemble(replies).outcomes {
+    Console.print(if outcome is :answered(word) { word } else { "no answer" })
+  }
+}
+```
+
+This prints `thé`, `no answer` and `thé`.
+
+- **Places.** A `Place` is `:value(value)` or `:blank`. Each value gives a reply with the call's destination and the id of the request in the same place, in the call's order. A blank gives no reply. If your service has no blanks, or its `none` means "not found", pass `found.map(one => Place.value(one))`, and every one is an answer.
+- **The replies are ordinary ones.** You can mix them with replies that came with ids, hand them back beside a failure for the same call, or hand them back late. For a late list, keep the call that it was for, since the run's later calls may hold other requests.
+- **A list that's too short or too long** is refused whole, since any of its values might be a neighbor's. `replies_to` fails with a `WrongLength`, which has the numbers of `requests` and `places`. In a run, catch that and report the call as failed, as in `FailedCall(call, :unavailable("wrong length"))`. If you know that a service leaves off only its last places, add those blanks yourself. A list of the right length in the wrong order can't be detected.
+
 ## Upgrading
-Plans that an earlier version saved, as JSON or bytes, still open and make the same calls. To take this version, run the `stet add` command above again. Runs add no step: a program that uses only plans builds and behaves as before.
+Plans that an earlier version saved, as JSON or bytes, still open and make the same calls. To take this version, run the `stet add` command above again. Runs and answers by position add no step: a program that doesn't use them builds and behaves as before, and its saved runs still open.
 
 If your program saves plans, and recorded its types in saved/ with a version that wrote every limit in JSON, stet then stops it with an `old-bytes` error, because a plan's JSON is written differently. Run this once from your project's folder, and commit saved/:
 
@@ -145,8 +176,13 @@ Of runs:
 - Each round sends every unanswered request once, and nothing else. No call is empty or over its plan's limits, and each holds the requests that were planned. That's so for any run, even a damaged one.
 - A round is refused just when a failure isn't for one of its calls, or two are for one call.
 
+Of answers by position:
+- A list is refused just when its length isn't its call's. Otherwise there's one reply for each value, in order, with the call's destination and the id in the same place, and no other reply.
+- By itself, the list for a plan's batch or for one of this round's calls answers each request with the value in its own place, even if the call failed. A request whose place is blank gets no answer and no conflict.
+- However its replies are mixed with others, a list doesn't change the outcome that a plan gives to a request whose place is blank, or that isn't in its call.
+
 ### Where the proofs stop
-- **Types.** The code is generic, and the proofs are checked for the types and functions that proved.stet, the demo and test/scale.stet give it. Shuffling is proved for text, floats, a variant that holds a record, a list and a Map, and a type whose own `==` leaves out a field. It and the rule for conflicts are false for an `==` that means "near enough". That equal plans act alike is proved for text values. That, which plans are equal, and saving are proved for requests that hold no float or Map. The first three rules of runs are proved for record requests, text destinations and values, and whole-number ids.
+- **Types.** The code is generic, and the proofs are checked for the types and functions that proved.stet, the demo and test/scale.stet give it. Shuffling is proved for text, floats, a variant that holds a record, a list and a Map, and a type whose own `==` leaves out a field. It and the rule for conflicts are false for an `==` that means "near enough". That equal plans act alike is proved for text values. That, which plans are equal, and saving are proved for requests that hold no float or Map. The first three rules of runs, and the last two of answers by position, are proved for record requests, text destinations and values, and whole-number ids.
 - **Your four functions** are taken to give the same answer each time. They can still panic, and so can your own `==`, or comparing a recursive value that's too deep for the stack.
 - **Saving** as JSON, or with requests that are records, is proved in two halves: from a plan to its `SavedPlan` and back, and from that to JSON or bytes and back. The prover doesn't follow those through both at once.
 - **Maps.** That equal plans act alike assumes that no code can see how a Map is hashed.
@@ -158,11 +194,12 @@ To rule out panics, `stet add` proves some of these claims again, which takes ab
 - That a plan comes back the same from a store that rounds numbers. tests/rounding.tests draws plans with any numbers under 2^53, and any limits left out.
 - Of a run: that its first calls are the plan's batches, which requests go in which half, that each half is one call and is never joined, how the rest are packed, the order of the calls, and that the order of failures doesn't matter.
 - Comparing and saving runs, through the same stores as plans.
+- Lists whose values are optional, so that "not found" is an answer.
 - Which reports are equal, which of several equal replies is the answer, and what a NaN or an inexact `==` does.
 - That your functions' failures are passed on, and that sizes and limits aren't asked for twice.
 - Time. test/scale.stet runs 200,000 requests in the worst shapes that we know of.
-- Use from another project. test/separate_project.sh checks that `stet add` warns of no panics, and runs the example above and all of tests/ from there. test/awkward_types.sh releases a program with recursive ids, a NaN, an inexact `==` and functions that have effects.
+- Use from another project. test/separate_project.sh checks that `stet add` warns of no panics, and runs the examples above and all of tests/ from there. test/awkward_types.sh releases a program with recursive ids, a NaN, an inexact `==` and functions that have effects.
 
-tests/model.tests also compares batches, reports, retries and `==` with a slow, plain model, and tests/run_model.tests does so for a run's calls and outcomes.
+tests/model.tests also compares batches, reports, retries and `==` with a slow, plain model, and tests/run_model.tests does so for a run's calls and outcomes, with late and repeated lists of values among its replies.
 
 When a saved plan is read, it's checked at run time that its positions and requests agree, and that its sizes and limits are in range. Your functions aren't saved, so a request, size or limit that has been edited is taken as it's found, and a `max_count` or `max_size` that has been deleted counts as left out.

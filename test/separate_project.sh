@@ -1,5 +1,5 @@
 #!/bin/sh
-# Runs the README's example, the demo's test and all of tests/ from a separate project. It isn't
+# Runs the README's examples, the demo's test and all of tests/ from a separate project. It isn't
 # enough that they pass inside the package, where code may do things that users can't, such as
 # compare private fields.
 set -eu
@@ -20,10 +20,13 @@ if grep -i -E 'guard|panic|not proved' added; then
 fi
 
 mkdir readme demo tests
-sed -n '/^```stet$/,/^```$/p' "$package/README.md" | sed '/^```/d' > readme/main.stet
-stet run readme/main.stet > printed
+awk '/^```/ { file = ($0 == "```stet") ? "readme/example" (++count) ".stet" : ""; next }
+  file { print > file }' "$package/README.md"
+stet run readme/example1.stet > printed
 printf '%s\n' 'tea costs 250' 'jam was given up: no reply' '??? was rejected: bad item' \
   'tea costs 250' | diff - printed
+stet run readme/example2.stet > printed
+printf '%s\n' 'thé' 'no answer' 'thé' | diff - printed
 
 for file in $(cd "$package" && echo demo/* tests/*); do as_user "$file" > "$file"; done
 stet test demo
