@@ -13,7 +13,7 @@ stet add "$package" local/batch_out
 
 mkdir src
 cat > src/main.stet <<'END'
-import local/batch_out { FailedCall, Limits, Plan, Reply, Run }
+import local/batch_out { FailedCall, Limits, Place, Plan, Reply, Run, replies_to }
 
 type Query = word(Text) | both(List<Query>)
 data Search { query: Query, boost: F64, filters: Map<Text, Int> }
@@ -53,9 +53,12 @@ fn main() {
   if run.report().outcomes is [_, :rejected(reason)] { Console.print(reason) }
   run = run.next(replies, [])
   if run.report().outcomes is [_, :answered(found)] { Console.print("{found.hits}") }
+
+  listed = replies_to(plan.batches()[0], [Place.value(Roughly { hits: 8 })])
+  if plan.reassemble(listed).outcomes is [_, :answered(found)] { Console.print("{found.hits}") }
 }
 END
 
 stet release
 out/main > printed
-printf '%s\n' 7 7 no 7 | diff - printed
+printf '%s\n' 7 7 no 7 8 | diff - printed
