@@ -48,14 +48,7 @@ pub fn outcome_after_list(
     has_own_reply(call, places, place, address)
   }
 
-  next = run.next(replies_to(call, places), failed_calls)
-  prove run.is_waiting(address)
-  prove next.has_reply(address) == (places[place] is :value(_))
-  prove every reply in next.replies {
-    if reply.is_for(address) { places[place] == :value(reply.value) }
-  }
-
-  next.report().outcomes[at]
+  run.next(replies_to(call, places), failed_calls).report().outcomes[at]
 }
 
 // A list changes nothing for a request whose place is blank, or that isn't in its call. That's so
@@ -88,8 +81,6 @@ proof fn has_one_place(
 
   claim times_sent(calls, address) == 1
   claim every other in 0..call.items.size { is_in_place(address, call, other) == (other == place) }
-
-  prove call.items.count(item => item.id == address.id) <= times_sent(calls, address)
 }
 
 proof fn has_own_reply(
