@@ -153,6 +153,7 @@ If your main file or your name for the package is different, the error gives the
 Earlier versions wrote a limit that was left out as the largest Int. If a store has already rounded that, the plan is refused. If it hasn't, open the plan and save it again before it goes through such a store.
 
 ## What's proved
+Of plans:
 - Each distinct request is in exactly one batch, for its own destination, or else it's listed once as too large, which happens just when its size is over the limit. Nothing else is in a batch.
 - Of a request's repeats, the first is the one that's measured and sent.
 - No batch is empty, or is over its destination's count or size.
@@ -166,11 +167,11 @@ Earlier versions wrote a limit that was left out as the largest Int. If a store 
 - Two plans are equal just when they have the same destination and id in each position, with the same first request, size and limits.
 - Equal plans give the same batches in the same order, and equal reports for the same replies.
 - A plan whose requests, destinations and ids are text reads back equal from its bytes.
-- A plan's saved form, a `SavedPlan`, is never refused and gives an equal plan, whatever order its Maps come back in. A `SavedPlan` that's written as JSON or bytes reads back equal. One that lists a position without its request, or a request without a position, is always refused.
-- The package's own code doesn't panic.
+- Saving has two steps, and each reads back equal: from a plan to its saved form, a `SavedPlan`, and from that to JSON or bytes. The first does so even if the plan's Maps come back in another order.
+- A saved plan that lists a position without its request, or a request without a position, is always refused.
 
 Of runs:
-- Every run finishes, whatever is handed back. With n distinct requests, the rounds that make calls number at most the attempts plus log2(n), rounded up.
+- Every run finishes, whatever is handed back in the rounds that it accepts. With n distinct requests, the rounds that make calls number at most the attempts plus log2(n), rounded up.
 - A request ends as rejected only if a call that held it alone was rejected, and as given up only after it has been sent `attempts` times in calls that weren't rejected.
 - A run's answers, conflicts, requests that are too large, and unexpected and conflicting replies are just those that its plan gives for all the replies so far.
 - Each round sends every unanswered request once, and nothing else. No call is empty or over its plan's limits, and each holds the requests that were planned. That's so for any run, even a damaged one.
@@ -178,21 +179,25 @@ Of runs:
 
 Of answers by position:
 - A list is refused just when its length isn't its call's. Otherwise there's one reply for each value, in order, with the call's destination and the id in the same place, and no other reply.
-- By itself, the list for a plan's batch or for one of this round's calls answers each request with the value in its own place, even if the call failed. A request whose place is blank gets no answer and no conflict.
+- Handed back with no other replies, the list for a plan's batch or for one of this round's calls answers each request with the value in its own place, even if the call failed. A request whose place is blank gets no answer and no conflict.
 - However its replies are mixed with others, a list doesn't change the outcome that a plan gives to a request whose place is blank, or that isn't in its call.
 
+It's also proved that none of the package's own code panics.
+
 ### Where the proofs stop
-- **Types.** The code is generic, and the proofs are checked for the types and functions that proved.stet, the demo and test/scale.stet give it. Shuffling is proved for text, floats, a variant that holds a record, a list and a Map, and a type whose own `==` leaves out a field. It and the rule for conflicts are false for an `==` that means "near enough". That equal plans act alike is proved for text values. That, which plans are equal, and saving are proved for requests that hold no float or Map. The first three rules of runs, and the last two of answers by position, are proved for record requests, text destinations and values, and whole-number ids.
+- **Types.** The code is generic, but the rules are proved for the sample types and functions in proved.stet, the demo and test/scale.stet, and not for yours. Some are proved only for text destinations and values, whole-number ids, and requests that are records of text and whole numbers. Shuffling is also proved for values that are floats, that hold records, lists and Maps, or whose own `==` leaves out a field.
+- **An `==` that means "near enough"** breaks the rules for conflicts and shuffling.
 - **Your four functions** are taken to give the same answer each time. They can still panic, and so can your own `==`, or comparing a recursive value that's too deep for the stack.
-- **Saving** as JSON, or with requests that are records, is proved in two halves: from a plan to its `SavedPlan` and back, and from that to JSON or bytes and back. The prover doesn't follow those through both at once.
+- **Saving.** The two steps are proved together only for a plan of texts that's saved as bytes. It isn't proved that a run reads back, or that a store leaves your own requests and values as they were. A store that sorts or rounds can change a `json.Tree`, or a Decimal of more than 15 digits, with no error (see REVIEWS.md).
 - **Maps.** That equal plans act alike assumes that no code can see how a Map is hashed.
 
 To rule out panics, `stet add` proves some of these claims again, which takes about a minute the first time. Your first release also does so for your own types, which takes from 20 seconds to over a minute.
 
 ## What's only tested
-- That a format joins the two halves of saving where they're proved apart, that sorting a JSON text's members only reorders Maps, and that plans from the first version still open. test/upgrade.sh takes a program that saved plans with that version through the command above, and opens its old bytes. It also checks that the command is needed only once.
-- That a plan comes back the same from a store that rounds numbers. tests/rounding.tests draws plans with any numbers under 2^53, and any limits left out.
+- That a format joins the two steps of saving where they're proved apart, that sorting a plan's JSON only reorders its Maps, and that plans from the first version still open. test/upgrade.sh takes a program that saved plans with that version through the command above, and opens its old bytes. It also checks that the command is needed only once.
+- That a plan comes back the same from a store that rounds numbers. tests/rounding.tests draws plans with any whole numbers under 2^53, and any limits left out.
 - Of a run: that its first calls are the plan's batches, which requests go in which half, that each half is one call and is never joined, how the rest are packed, the order of the calls, and that the order of failures doesn't matter.
+- That `FailedCall(call, failure)` names that call and keeps that failure. The proofs of runs take a `FailedCall` as they find it.
 - Comparing and saving runs, through the same stores as plans.
 - Lists whose values are optional, so that "not found" is an answer.
 - Which reports are equal, which of several equal replies is the answer, and what a NaN or an inexact `==` does.
@@ -202,4 +207,4 @@ To rule out panics, `stet add` proves some of these claims again, which takes ab
 
 tests/model.tests also compares batches, reports, retries and `==` with a slow, plain model, and tests/run_model.tests does so for a run's calls and outcomes, with late and repeated lists of values among its replies.
 
-When a saved plan is read, it's checked at run time that its positions and requests agree, and that its sizes and limits are in range. Your functions aren't saved, so a request, size or limit that has been edited is taken as it's found, and a `max_count` or `max_size` that has been deleted counts as left out.
+When a saved plan is read, it's checked at run time that its positions and requests agree, and that its sizes and limits are in range. Your functions aren't saved, so a request, size or limit that has been edited is taken as it's found, and a `max_count` or `max_size` that has been deleted counts as left out. A saved run's replies and used attempts are also taken as they're found.
