@@ -33,3 +33,34 @@ Everything was run from separate projects that import the package.
 - **A list of the right length in the wrong order** gives requests their neighbors' answers, as README.md warns. Nothing in the package could detect it.
 
 A NaN and an `==` that means "near enough" behave as README.md warns, and the owner has already accepted both.
+
+## 2027-01-07, at fe449a3
+
+### What I tried
+I looked where the review above didn't, again from separate projects. I didn't try its three bugs again, and no code has changed since.
+- Saved runs with 25 more sets of types, as bytes and through jq 1.6 and Node. They had tiny Decimals, F32, `Int??`, variants, tuples, Moments, bytes and ids such as "\_\_proto\_\_". All read back equal. So did Trees and recursive ids at every depth tried up to their limits, and a run of 2,000,000 requests.
+- Changing my own saved types under a saved plan or run, by a new field, a rename or a new version. No data was lost or misread, unless I overrode an error about my own type.
+- Upgrading from three earlier versions, with saved JSON, bytes and `Limits` in my own record. README.md's one command was enough, and the latest of them needed none.
+- Releases for JavaScript and Wasm with 200,000 requests, under `must only panic explicitly`, and with calls made at the same time by `tasks.map`. All gave the right answers.
+- Times and memory at 10,000 and 40,000 requests, with long, list and Frozen ids, long destinations and large values. They grew in proportion.
+- Using the package through another package, which found the bug.
+
+### Bugs
+**1. `stet add` fails for a library that uses this package, and says that this package may panic.**
+- Input: make a package, and run `stet add PATH_TO_THIS_FOLDER local/batch_out` in it. Give it this prices.stet, with which its own `stet release` passes. Then, in an empty project, run `stet add PATH_TO_THAT_PACKAGE local/prices`.
+  ```stet
+  pub module
+  import local/batch_out { Limits, Plan }
+  pub fn calls(items: [Int]) -> List<List<Int>> {
+    Plan(items, i => i, _ => "shop", _ => 1, _ => Limits { max_count: 2 }).batches().map(b => b.requests())
+  }
+  ```
+- Right answer: `add: passed`, as when this package is added directly. SPEC.md asks for a package that others import, README.md says that none of its own code panics, and an earlier ticket asked that `stet add` stop telling users that it could.
+- What it did: it exited with 3 and `add: NOT READY`. It gave `unproved` errors at batch_out.stet:225 and 228 ("This index may be out of range") and running.stet:264 (that, and "This `panic` would crash the program"), each with "Its author needs to fix it". It does the same for a library that uses a run, and in a project that has already added this package directly.
+- How much it hurts: the packages are still installed, and the two such programs that I released built and gave the right answers. So it's a false alarm, but it stops a script that checks the exit code. A small package of my own with `must not panic`, wrapped in the same way, was added with no error. I can't say whether the fault is this package's or the toolchain's.
+
+### For the owner to decide
+- **A harmless change to my request type stops my build, and blames `Plan`.** Save a `Plan<Ask, Text, Text>` in a record, run `stet accept`, and then give `Ask` a field with a default. `stet check` fails with `old-bytes`, saying that the code that reads `Plan` has changed, and offers `Plan:same` or giving up the old data. With a list of batches in the plan's place, it passes. README.md's `Plan:same` command mends it and loses nothing, but README.md gives that only as a step to take once, when upgrading. Should it name this case too?
+- **Calling `next` after each call, and not after each round, gives up requests that were never sent.** README.md warns of this. With 10,000 requests, 100 to a call, 3 attempts and a service that always answers, the run finishes after 3 calls, with 9,700 given up for no reason. Nothing tells that from a silent service. Is the warning enough?
+- **A long reason is costly,** as README.md warns. If those 100 calls each fail with a 50 KB error page as the reason, the run saves as 501 MB and peaks at 972 MB. With "timeout", that's 1.5 MB and 13 MB. A service chooses how long its errors are, so should the package limit or share them?
+- **Each late reply that's handed in by itself costs a whole round.** 10,000 of them, handed one at a time to a finished run of 10,000, take 15 s. That's within README.md's bound for a round, but it doesn't advise gathering them first.
