@@ -11,7 +11,7 @@
 5. If replies to a request disagree, I'm told of a conflict, and neither is passed off as the answer.
 6. A reply to something that wasn't sent is listed as unexpected, and changes no outcome.
 7. The smaller plan asks for all that went unanswered, and for nothing else.
-8. Whatever README.md says that I can do with the package, I can do from a separate project that imports it.
+8. Whatever README.md says that I can do with the package, I can do from a separate project that imports it. `stet add` passes and warns of no panics, whether I add the package or a library that uses it.
 9. Equal plans give the same batches in the same order, and the same report for the same replies.
 10. A plan that's read back equals the original and behaves like it, even if a store has sorted its JSON's members. If my own numbers are under 2^53, that also holds if the store has rounded every number to a 64-bit float.
 11. No request, reply, list of values, failed call, saved plan or saved run makes the package's own code panic, unless it's a recursive value that's too deep to compare.

@@ -191,7 +191,7 @@ It's also proved that none of the package's own code panics.
 - **Saving.** The two steps are proved together only for a plan of texts that's saved as bytes. It isn't proved that a run reads back, or that a store leaves your own requests and values as they were. A store that sorts or rounds can change a `json.Tree`, or a Decimal of more than 15 digits, with no error (see REVIEWS.md).
 - **Maps.** That equal plans act alike assumes that no code can see how a Map is hashed.
 
-To rule out panics, `stet add` proves some of these claims again, which takes about a minute the first time. Your first release also does so for your own types, which takes from 20 seconds to over a minute.
+`stet add` proves again that the package doesn't panic, which takes a few seconds, whether you add it directly or add a library that uses it.
 
 ## What's only tested
 - That a format joins the two steps of saving where they're proved apart, that sorting a plan's JSON only reorders its Maps, and that plans from the first version still open. test/upgrade.sh takes a program that saved plans with that version through the command above, and opens its old bytes. It also checks that the command is needed only once.
@@ -203,7 +203,7 @@ To rule out panics, `stet add` proves some of these claims again, which takes ab
 - Which reports are equal, which of several equal replies is the answer, and what a NaN or an inexact `==` does.
 - That your functions' failures are passed on, and that sizes and limits aren't asked for twice.
 - Time. test/scale.stet runs 200,000 requests in the worst shapes that we know of.
-- Use from another project. test/separate_project.sh checks that `stet add` warns of no panics, and runs the examples above and all of tests/ from there. test/awkward_types.sh releases a program with recursive ids, a NaN, an inexact `==` and functions that have effects.
+- Use from another project. test/separate_project.sh checks that `stet add` warns of no panics, and runs the examples above and all of tests/ from there. test/through_a_library.sh checks the same of adding a library that uses the package. test/awkward_types.sh releases a program with recursive ids, a NaN, an inexact `==` and functions that have effects.
 
 tests/model.tests also compares batches, reports, retries and `==` with a slow, plain model, and tests/run_model.tests does so for a run's calls and outcomes, with late and repeated lists of values among its replies.
 

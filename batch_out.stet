@@ -3,8 +3,8 @@
 
 pub module
 
-// The lookups in `narrowed_to`, `in_order` and `Run.report` are safe because of claims, so
-// `stet add` proves those again.
+// No guard may need a `proved require` or a long claim, since `stet add` doesn't use those when the
+// package comes with a library.
 must not panic
 
 part by_position, failures, reassembly, running, saving, proofs/finishing, proofs/lemmas
@@ -222,10 +222,13 @@ fn Plan.narrowed_to(
         }
     }
 
-    whole = @queues[address.destination]
-    edit queue =
-      queues.get_or_insert(address.destination, Queue { limits: whole.limits, entries: Map() })
-    _ = queue.entries.get_or_insert_by(address.id, () => whole.entries[address.id])
+    // The `proved require` shows that both are always found.
+    if @queues.get(address.destination) is some(whole)
+        and whole.entries.get(address.id) is some(entry) {
+      edit queue =
+        queues.get_or_insert(address.destination, Queue { limits: whole.limits, entries: Map() })
+      _ = queue.entries.get_or_insert_by(address.id, () => entry)
+    }
   }
 
   Plan { addresses, queues }

@@ -257,12 +257,20 @@ fn Queue.in_order<Request, Id, Destination: Owned + Key>(
   self,
   take calls: List<Batch<Request, Destination, Id>>,
 ) -> List<Batch<Request, Destination, Id>> {
-  proved require every call in calls { call.items.size > 0 and @entries.has(call.items[0].id) }
+  proved require every call in calls { @position_of(call) is not none }
 
   claim is_permutation(result, old calls)
 
-  calls.sort_by_int(call => @entries.position(call.items[0].id) else panic("it isn't queued"))
+  // The `proved require` shows that every call has a position.
+  calls.sort_by_int(call => @position_of(call) else @entries.size)
   calls
+}
+
+fn Queue.position_of<Request, Id, Destination: Owned>(
+  self,
+  call: Batch<Request, Destination, Id>,
+) -> Int? {
+  @entries.position((try call.items.first()).id)
 }
 
 // A queue's requests that have no reply and haven't ended. Those in no half are one group.
