@@ -1,0 +1,48 @@
+// One request's id mustn't be kept again for each of its neighbors.
+import batch_out { Count, FailedCall, Limits, Plan, Reply, Run }
+import bytes { Bytes }
+import json { Json }
+
+type TextRun = Run<Text, Text, Text, Int>
+
+fn run_of(texts: [Text], limits: Limits = Limits {}) -> TextRun {
+  Run(Plan(texts, text => text, _ => "shop", _ => 1, _ => limits), attempts: 3)
+}
+
+fn sentences_with(odd_one: Str, at: Size, count: Count) -> List<Text> {
+  var texts = List.filled_by(count - 1, n => "sentence {n + 1}")
+  texts.insert(at, odd_one)
+  texts
+}
+
+// The shop rejects any call that holds the bad text, and answers the others.
+fn after_round(run: TextRun, bad: Str) -> TextRun {
+  var replies = List<Reply<Text, Text, Int>>(), failed = List<FailedCall<Text, Text>>()
+  for call in run.calls() {
+    if call.items.any(item => item.id == bad) {
+      failed.push(FailedCall(call, :rejected("too long")))
+    } else {
+      replies.append(call.items.map(item => Reply { destination: "shop", id: item.id, value: 1 }))
+    }
+  }
+
+  run.next(replies, failed)
+}
+
+test "a long id costs about the same wherever it stands, and only its own request is rejected" {
+  set_time_limit(120s)
+  long = "x".repeat(100_000)
+  var as_json = List<Int>(), as_bytes = List<Int>()
+  for at in [0, 5000, 9999] {
+    var run = after_round(run_of(sentences_with(long, at, count: 10_000)), bad: long)
+    as_json.push(json.encode(run).size)
+    as_bytes.push(bytes.encode(run).size)
+
+    while not run.is_finished() { run = after_round(run, bad: long) }
+    outcomes = run.report().outcomes
+    expect outcomes[at] == :rejected("too long")
+    expect outcomes.count(outcome => outcome == :answered(1)) == 9999
+  }
+
+  for sizes in [as_json.sorted(), as_bytes.sorted()] { expect sizes[2] <= 2 * sizes[0] }
+}
