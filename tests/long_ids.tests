@@ -2,6 +2,7 @@
 import batch_out { Count, FailedCall, Limits, Plan, Reply, Run }
 import bytes { Bytes }
 import json { Json }
+import random
 
 type TextRun = Run<Text, Text, Text, Int>
 
@@ -45,4 +46,46 @@ test "a long id costs about the same wherever it stands, and only its own reques
   }
 
   for sizes in [as_json.sorted(), as_bytes.sorted()] { expect sizes[2] <= 2 * sizes[0] }
+}
+
+type Small = Int where 1 <= it <= 40
+
+fn draw_round(run: TextRun, edit rng: random.Rng) -> TextRun {
+  var replies = List<Reply<Text, Text, Int>>(), failed = List<FailedCall<Text, Text>>()
+  for call in run.calls() {
+    for item in call.items {
+      if rng.below(10) == 0 {
+        replies.push(Reply { destination: "shop", id: item.id, value: 1 })
+      }
+    }
+
+    match rng.below(4) {
+      0 => {}
+      1 => failed.push(FailedCall(call, :unavailable("busy")))
+      else => failed.push(FailedCall(call, :rejected("no")))
+    }
+  }
+
+  run.next(replies, failed)
+}
+
+// A run has the text as an address, a key and a request, and in either its progress or its reply.
+const own_copies = 4
+
+test "whatever the shop does, a longer id only adds to its own request's part of a run" (
+  count: Small,
+  max_count: Small,
+  seed: u64,
+) {
+  var rng = random.new(seed)
+  at = rng.below(count)
+  var short = run_of(sentences_with("x".repeat(300), at, count), Limits { max_count })
+  var long = run_of(sentences_with("x".repeat(1300), at, count), Limits { max_count })
+  while not short.is_finished() {
+    var same_rng = copy rng
+    short = draw_round(short, edit rng)
+    long = draw_round(long, edit same_rng)
+    expect json.encode(long).size - json.encode(short).size <= own_copies * 1000
+    expect bytes.encode(long).size - bytes.encode(short).size <= own_copies * 1000
+  }
 }
