@@ -15,7 +15,7 @@
 9. Equal plans give the same batches in the same order, and the same report for the same replies.
 10. A plan that's read back equals the original and behaves like it, even if a store has sorted its JSON's members. If my own numbers are under 2^53, that also holds if the store has rounded every number to a 64-bit float.
 11. No request, reply, list of values, failed call, saved plan or saved run makes the package's own code panic, unless it's a recursive value that's too deep to compare.
-12. Plans that an earlier version saved still open, and make the same calls. Nobody has to give up old data to upgrade.
+12. Plans and runs that an earlier version saved, as JSON or bytes, still open, and go on to the same calls and outcomes. Nobody has to give up old data to upgrade.
 13. Every run finishes, whatever the services do. With n distinct requests, the rounds that make calls number at most the attempts plus log2(n), rounded up.
 14. No request is blamed for its neighbors. It ends as rejected only if a call that held it alone was rejected, and as given up only when it has used all its attempts.
 15. A run's answers, conflicts and unexpected replies are just those that its plan gives for all the replies so far.
@@ -26,6 +26,7 @@
 20. A reply that's made from a list counts just as the same reply would if it had come with its id.
 21. A blank is never an answer, and never makes a conflict. A value of my own that means "not found" is still an answer.
 22. A list is refused just when it doesn't have one place for each of its call's requests, and then it gives no replies.
+23. The length of one request's id doesn't multiply the memory or saved size of its neighbors.
 
 ## Other rules
 - A reply to a request that was too large is unexpected, and the request stays too large.
@@ -36,3 +37,4 @@
 - A limit that's left out is the largest Int, so a batch's size always fits in one.
 - A round that has both a failure for an unknown call and two failures for one call is refused for the unknown call, whatever their order.
 - Once a request has a reply, a run forgets its attempts and reasons, so they no longer tell two runs apart.
+- If an earlier version saved a run that has halves, it opens as a run that acts the same, but that may not equal one which this version took through the same rounds.

@@ -106,7 +106,7 @@ Replies count first, even from a failed call. Then, for each call's requests tha
 - **Refused rounds.** A call is known by its destination and its ids, in order. `next` fails with a `RoundError`: `:unknown_call` if a failure isn't for one of this round's calls, or else `:failed_twice` if two are for one call. You still have the run as it was.
 - **Comparing and saving.** A run can be compared and saved as a plan can, if your replies' values allow it too, and survives the same stores. For one that rounds numbers, also keep `attempts` and your values under 2^53. A damaged run is refused, or else still makes only calls that its plan allows.
 
-A round's time and memory grow roughly in proportion to the requests and the replies so far. Each request keeps its own copy of a reason, so give a short one and not a whole response.
+A round's time and memory grow roughly in proportion to the requests and the replies so far. A long id costs only its own request, wherever that stands. Each request keeps its own copy of a reason, so give a short one and not a whole response.
 
 ## Answers by position
 If a service answers with a bare list of values, in the order that you asked, `replies_to(call, places)` makes the replies. The call can be a plan's batch or a run's call.
@@ -140,15 +140,17 @@ This prints `thé`, `no answer` and `thé`.
 - **A list that's too short or too long** is refused whole, since any of its values might be a neighbor's. `replies_to` fails with a `WrongLength`, which has the numbers of `requests` and `places`. In a run, catch that and report the call as failed, as in `FailedCall(call, :unavailable("wrong length"))`. If you know that a service leaves off only its last places, add those blanks yourself. A list of the right length in the wrong order can't be detected.
 
 ## Upgrading
-Plans that an earlier version saved, as JSON or bytes, still open and make the same calls. To take this version, run the `stet add` command above again. Runs and answers by position add no step: a program that doesn't use them builds and behaves as before, and its saved runs still open.
+Plans and runs that an earlier version saved, as JSON or bytes, still open, and go on to the same calls and outcomes. To take this version, run the `stet add` command above again.
 
-If your program saves plans, and recorded its types in saved/ with a version that wrote every limit in JSON, stet then stops it with an `old-bytes` error, because a plan's JSON is written differently. Run this once from your project's folder, and commit saved/:
+If your program has recorded its types in saved/, stet may then stop it with `old-bytes` errors, because this version saves in other forms. Run this once from your project's folder, and commit saved/:
 
 ```sh
-stet accept src/main.stet from_deps/local_batch_out/batch_out.Plan:same
+stet accept src/main.stet $(stet check src/main.stet 2>&1 | grep -o '[^ ]*:same' | sort -u)
 ```
 
-If your main file or your name for the package is different, the error gives the command with yours. Don't run the one with `:lost` that it also offers, since no data has to be given up. The command warns about going back, but bytes haven't changed, and earlier versions read the new JSON.
+It gives one `stet accept` each `TYPE:same` that the errors ask for. Those depend on what you save, and stet refuses any that isn't needed. So upgrade when you have no changes of your own waiting to be accepted, or it would vouch for those too. If your main file has another name, use that in both places. Don't run the commands with `:lost` that the errors also offer, since no data has to be given up.
+
+The command warns about going back, because earlier versions may refuse what this one saves.
 
 Earlier versions wrote a limit that was left out as the largest Int. If a store has already rounded that, the plan is refused. If it hasn't, open the plan and save it again before it goes through such a store.
 

@@ -9,24 +9,30 @@ pub type Run<Request: Owned + Copy, Destination: Owned + Copy + Key, Id: Owned +
   // The replies of all rounds, in the order given.
   pub readonly replies: List<Reply<Destination, Id, Value>>,
   // For the requests that have been sent, and have no reply.
-  progress: Map<Address<Destination, Id>, Progress<Id>>,
+  progress: Standings<Destination, Id>,
 }
 
 Run is Equal
 
-type Progress<Id: Owned> = waiting(Waiting<Id>) | rejected(Text) | given_up(Text?)
+// The `where` makes this a type of its own, so that saving.stet can say how it's saved.
+type Standings<Destination: Owned + Copy + Key, Id: Owned + Copy + Key> =
+    Map<Address<Destination, Id>, Standing> where true
 
-data Waiting<Id: Owned> {
+// Each request has one of these. It isn't generic, so it can't hold a copy of a neighbor's id.
+type Standing = waiting(Pending) | rejected(Text) | given_up(Text?)
+
+data Pending {
   attempts_used: Amount,
   // From the latest of its calls that was unavailable.
   reason: Text?,
   // Where it went when the latest of its rejected calls was split.
-  half: Half<Id>?,
+  half: NumberedHalf?,
 }
 
-// One half of a rejected call, as it was when it was split off. Its first id tells it from its
-// destination's other halves, even after that request has left it.
-data Half<Id: Owned> { first: Id, size: Count }
+// One half of a rejected call, as it was when it was split off. Its number tells it from the other
+// halves. That's where its first request stands among the plan's distinct ones, or is negative if
+// an earlier version saved the half.
+data NumberedHalf { number: Int, size: Count }
 
 // What has become of one request in a run. It's unanswered only while it's still to be sent. One
 // that's given up has the reason from its latest unavailable call, if it had any.
@@ -130,6 +136,7 @@ pub fn Run.next(
   all_replies.extend(replies)
   replied = addresses_of(all_replies)
   progress.retain((address, _) => not replied.has(address))
+  planned = Set.of(@plan.addresses)
   for at, call in calls {
     invariant every address: Address<Destination, Id> {
       replied.has(address)
@@ -157,7 +164,7 @@ pub fn Run.next(
       if carries(call, address) { times_sent(calls, address) > 0 }
     }
 
-    @settle(edit progress, call, failures.get(key_of(call)), replied)
+    @settle(edit progress, call, failures.get(key_of(call)), replied, planned)
   }
 
   Run { plan: copy @plan, attempts: @attempts, replies: all_replies, progress }
@@ -279,7 +286,7 @@ fn Run.waiting_by_half(
   destination: Destination,
   queue: Queue<Request, Id>,
   replied: Set<Address<Destination, Id>>,
-) -> Map<Half<Id>?, Map<Id, Entry<Request>>> {
+) -> Map<NumberedHalf?, Map<Id, Entry<Request>>> {
   claim every half, entries in result {
     every id, entry in entries {
       identical(queue.entries.get(id), some(entry))
@@ -296,7 +303,7 @@ fn Run.waiting_by_half(
     }
   }
 
-  var groups = Map<Half<Id>?, Map<Id, Entry<Request>>>()
+  var groups = Map<NumberedHalf?, Map<Id, Entry<Request>>>()
   for id, entry in queue.entries {
     address = Address { destination, id }
     if not replied.has(address) and @progress_of(address) is :waiting(waiting) {
@@ -309,7 +316,7 @@ fn Run.waiting_by_half(
 
 // What's left of a half fits these, and so is one call. If a saved run has been damaged, they keep
 // its calls within the plan's limits, and its halves shrinking.
-fn limits_within<Id: Owned>(half: Half<Id>?, limits: Limits) -> Limits {
+fn limits_within(half: NumberedHalf?, limits: Limits) -> Limits {
   size = half?.size else return limits
   Limits { ..limits, max_count: min(limits.max_count, size) }
 }
@@ -317,10 +324,11 @@ fn limits_within<Id: Owned>(half: Half<Id>?, limits: Limits) -> Limits {
 // Records what a call has done to those of its requests that still have no reply.
 fn Run.settle(
   self,
-  edit progress: Map<Address<Destination, Id>, Progress<Id>>,
+  edit progress: Map<Address<Destination, Id>, Standing>,
   call: Batch<Request, Destination, Id>,
   failure: Failure?,
   replied: Set<Address<Destination, Id>>,
+  planned: Set<Address<Destination, Id>>,
 ) {
   claim every address: Address<Destination, Id> {
     if carries(call, address)
@@ -336,6 +344,9 @@ fn Run.settle(
     .map(item => Address { destination: call.destination, id: item.id })
     .filter(address => not replied.has(address))
 
+  // A call holds only what was planned, so each has a position.
+  positions = left.map(address => planned.position(address) else planned.size)
+
   for at, address in left {
     invariant every other: Address<Destination, Id> {
       if left[..at].has(other) and @progress_of(other) is :waiting(_) {
@@ -350,34 +361,31 @@ fn Run.settle(
         none => waiting.after_attempt(@attempts, waiting.reason)
         some(:unavailable(reason)) => waiting.after_attempt(@attempts, reason)
         some(:rejected(reason)) if call.items.size == 1 => :rejected(reason)
-        some(:rejected(_)) => :waiting(Waiting { ..waiting, half: half_holding(left, at) })
+        some(:rejected(_)) => :waiting(Pending { ..waiting, half: half_holding(positions, at) })
       }
     }
   }
 }
 
 // The requests are split in order, with any odd one in the first half.
-fn half_holding<Destination: Owned, Id: Owned + Copy>(
-  left: [Address<Destination, Id>],
-  at: Size,
-) -> Half<Id> {
-  require at < left.size
+fn half_holding(positions: [Int], at: Size) -> NumberedHalf {
+  require at < positions.size
 
-  middle = left.size - left.size / 2
+  middle = positions.size - positions.size / 2
   if at < middle {
-    Half { first: left[0].id, size: middle }
+    NumberedHalf { number: positions[0], size: middle }
   } else {
-    Half { first: left[middle].id, size: left.size - middle }
+    NumberedHalf { number: positions[middle], size: positions.size - middle }
   }
 }
 
-fn Waiting.after_attempt<Id: Copy>(self, attempts: Count, take reason: Text?) -> Progress<Id> {
+fn Pending.after_attempt(self, attempts: Count, take reason: Text?) -> Standing {
   if @attempts_used >= attempts - 1 { return :given_up(reason) }
-  :waiting(Waiting { attempts_used: @attempts_used + 1, reason, half: @half })
+  :waiting(Pending { attempts_used: @attempts_used + 1, reason, half: @half })
 }
 
-fn Run.progress_of(self, address: Address<Destination, Id>) -> Progress<Id> {
-  @progress.get(address) else :waiting(Waiting { attempts_used: 0, reason: none, half: none })
+fn Run.progress_of(self, address: Address<Destination, Id>) -> Standing {
+  @progress.get(address) else :waiting(Pending { attempts_used: 0, reason: none, half: none })
 }
 
 fn addresses_of<Destination: Owned + Copy + Key, Id: Owned + Copy + Key, Value: Owned>(
@@ -408,7 +416,7 @@ spec fn Run.leads_to(
   address: Address<Destination, Id>,
   count: Int,
   failure: Failure?,
-  after: Progress<Id>,
+  after: Standing,
 ) -> Bool {
   :waiting(before) = @progress_of(address) else return false
   if failure is some(:rejected(why)) {
@@ -416,7 +424,7 @@ spec fn Run.leads_to(
     return after is :waiting(split)
       and split.half is some(half)
       and half.size <= (count + 1) / 2
-      and split == Waiting { ..before, half }
+      and split == Pending { ..before, half }
   }
 
   reason = if failure is some(:unavailable(latest)) { some(latest) } else { before.reason }
@@ -450,7 +458,7 @@ spec fn Run.keeps_halves_apart(self, call: Batch<Request, Destination, Id>) -> B
   }
 }
 
-spec fn Run.half_of(self, destination: Destination, id: Id) -> Half<Id>? {
+spec fn Run.half_of(self, destination: Destination, id: Id) -> NumberedHalf? {
   if @progress_of(Address { destination, id }) is :waiting(waiting) { waiting.half } else { none }
 }
 

@@ -4,7 +4,7 @@ import bytes { Bytes }
 import codec
 import json { Json }
 import ./rounding { through_store }
-import ./shop { NumberRun, answers, calls, rejected }
+import ./shop { NumberRun, answers, calls, rejected, run_of }
 
 fn from_hex<T: Bytes<bytes.Anywhere> + Owned>(hex: Str) -> T {
   bytes.try_decode<T>(codec.from_hex(hex) else panic("it isn't hex")) else panic("it was refused")
@@ -56,6 +56,26 @@ test "an earlier version's run goes on to the same calls and outcomes" {
 test "an earlier version's halves can be split again" {
   run = each_old_run().next([], [rejected([2, 3], "no"), rejected([4, 5], "no")])
   expect calls(run) == [[2], [3], [4], [5]]
+}
+
+test "a new half is never joined with an earlier version's" {
+  // 1 and 2 are in a half of 2, and 3 to 6 are in a half of 4. Its halves are of 2 too.
+  var entries = List<Text>()
+  for id in 1..=6 {
+    half = if id <= 2 { `{"first":1,"size":2}` } else { `{"first":3,"size":4}` }
+    entries.push(
+      `[{"destination":"shop","id":`
+        + "{id}},"
+        + `{"waiting":{"attempts_used":0,"half":`
+        + "{half}}}]"
+    )
+  }
+
+  order: List<Int> = each([1, 2, 3, 4, 5, 6], [3, 4, 5, 6, 1, 2])
+  if each(true, false) { entries.reverse() }
+  (before, _) = json.encode(run_of(order, attempts: 3)).cut_text(`"progress":`)
+  run = json.decode<NumberRun>(before + `"progress":[` + entries.join(",") + "]}")
+  expect calls(run.next([], [rejected([3, 4, 5, 6], "no")])).sorted() == [[1, 2], [3, 4], [5, 6]]
 }
 
 // A run of 0 to 3, whose first call was rejected. The id of 0 is none.

@@ -69,10 +69,10 @@ test "the saved form stays the same, so that runs from an earlier version can be
     == `{"plan":`
       + json.encode(troubled_run().plan)
       + `,"attempts":2,"replies":[{"destination":"shop","id":6,"value":60}],"progress":[`
-      + `[{"destination":"shop","id":1},{"waiting":{"attempts_used":1,"half":{"first":1,"size":2}}}],`
-      + `[{"destination":"shop","id":2},{"waiting":{"attempts_used":1,"half":{"first":1,"size":2}}}],`
+      + `[{"destination":"shop","id":1},{"pending":{"attempts_used":1,"half":{"number":0,"size":2}}}],`
+      + `[{"destination":"shop","id":2},{"pending":{"attempts_used":1,"half":{"number":0,"size":2}}}],`
       + `[{"destination":"shop","id":3},`
-      + `{"waiting":{"attempts_used":1,"reason":"busy","half":{"first":3,"size":1}}}],`
+      + `{"pending":{"attempts_used":1,"reason":"busy","half":{"number":2,"size":1}}}],`
       + `[{"destination":"shop","id":7},{"rejected":"no"}],`
       + `[{"destination":"shop","id":8},{"given_up":"busy"}]]}`
 }
@@ -106,11 +106,9 @@ test "with any digit changed outside its plan, a run is refused or keeps to its 
 
 test "a run keeps to its plan even if everything has been put in one huge half" {
   huge = Int.max_value()
-  waiting = `{"attempts_used":` + "{each(0, huge)}" + `,"half":{"first":0,"size":` + "{huge}" + "}}"
-  entries = List.filled_by(
-    11,
-    id => `[{"destination":"shop","id":` + "{id}" + `},{"waiting":` + waiting + "}]",
-  )
+  start = each(`{"pending":{"half":{"number":0,`, `{"waiting":{"half":{"first":0,`)
+  waiting = start + `"size":` + "{huge}" + `},"attempts_used":` + "{each(0, huge)}" + "}}"
+  entries = List.filled_by(11, id => `[{"destination":"shop","id":` + "{id}}," + waiting + "]")
   (before, _) = json.encode(troubled_run()).cut_text(`"progress":`)
   expect_to_finish_within_its_plan(
     json.decode<NumberRun>(before + `"progress":[` + entries.join(",") + "]}")
