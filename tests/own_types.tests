@@ -1,0 +1,70 @@
+// A plan or a run in JSON has to treat the caller's types as the caller's own record would.
+import batch_out { Limits, Plan, Reply, Run }
+import json { Json }
+import ./rounding { through_store }
+
+fn plan_of<Request: Owned + Copy>(request: Request) -> Plan<Request, Text, Int> {
+  Plan([copy request], _ => 1, _ => "shop", _ => 1, _ => Limits {})
+}
+
+fn run_of<T: Owned + Copy>(value: T) -> Run<T, Text, Int, T> {
+  Run<T, Text, Int, T>(plan_of(value), 1).next([Reply { destination: "shop", id: 1, value }], [])
+}
+
+fn expect_to_come_back<T: Json + Owned + Copy + Equal>(value: T) {
+  saved = through_store(json.encode_deep(run_of(value)))
+  expect json.decode<Run<T, Text, Int, T>>(saved) == run_of(value)
+  expect json.decode_strict<Run<T, Text, Int, T>>(saved) == run_of(value)
+}
+
+// This can't be saved as bytes.
+data Loose is Json { name: Text, rest: json.Unknown }
+
+test "optional values, nulls, odd texts and types that only have JSON come back" {
+  expect_to_come_back<Int??>(each<Int??>(none, some(none), some(some(1))))
+  expect_to_come_back<json.Tree?>(each<json.Tree?>(none, some(:null)))
+  expect_to_come_back<Text>(each("", `"\n\`, "\n\u{0}é", "[1]"))
+  expect_to_come_back(json.decode<Loose>(`{"name":"tea","size":1}`))
+}
+
+type Query = word | inside(List<Query>)
+
+test "a run that's too deep to read back isn't written" {
+  var query = Query.word, deepest = 0
+  for depth in 0..300 {
+    saved = json.encode_deep(run_of(query)) catch _ { break }
+    expect json.decode<Run<Query, Text, Int, Query>>(saved) == run_of(query)
+    deepest = depth
+    query = :inside([query])
+  }
+
+  expect 100 <= deepest < 299
+}
+
+data InDollars { price: u32 }
+pub InDollars is Json
+
+pub data InCents { price: Int }
+
+pub InCents is Json {
+  version = 2
+  fn upgrade(take old: InDollars) -> InCents { InCents { price: Int(old.price) * 100 } }
+}
+
+data Job<T: Owned + Copy> { run: Run<T, Text, Int, T> }
+Job<T: Json> is Json { is_saved = true }
+
+test "a request or a value of an earlier version is upgraded, and a current one isn't" {
+  current = Job { run: run_of(InCents { price: 300 }) }
+  earlier = Job { run: run_of(InDollars { price: 3 }) }
+  saved = each(json.encode(earlier), json.encode(current))
+  expect json.decode_saved<Job<InCents>>(through_store(saved)) == current
+}
+
+type Tagged = running(Run<Int, Text, Int, Int>) | done
+Tagged is Json { tag = :member("kind") }
+
+test "a run can be what a tagged case holds" {
+  tagged = Tagged.running(run_of(1))
+  expect json.decode<Tagged>(through_store(json.encode(tagged))) == tagged
+}
