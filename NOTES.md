@@ -13,7 +13,7 @@
 7. The smaller plan asks for all that went unanswered, and for nothing else.
 8. Whatever README.md says that I can do with the package, I can do from a separate project that imports it. `stet add` passes and warns of no panics, whether I add the package or a library that uses it.
 9. Equal plans give the same batches in the same order, and the same report for the same replies.
-10. A plan that's read back equals the original and behaves like it, even if a store has sorted its JSON's members. If my own numbers are under 2^53, that also holds if the store has rounded every number to a 64-bit float.
+10. A plan that's read back equals the original and behaves like it, even if a store has sorted its JSON's members. If my whole numbers are under 2^53, that also holds if the store has rounded every number to a 64-bit float. It holds for requests, ids, destinations and values of any type, such as JSON trees and decimals.
 11. No request, reply, list of values, failed call, saved plan or saved run makes the package's own code panic, unless it's a recursive value that's too deep to compare.
 12. Plans and runs that an earlier version saved, as JSON or bytes, still open, and go on to the same calls and outcomes. Nobody has to give up old data to upgrade.
 13. Every run finishes, whatever the services do. With n distinct requests, the rounds that make calls number at most the attempts plus log2(n), rounded up.

@@ -76,8 +76,9 @@ This prints `tea costs 250`, `jam was given up: no reply`, `??? was rejected: ba
 - **NaN** doesn't equal itself. So a reply that holds one is a conflict if it's delivered twice, and a plan with one in a first request equals no plan, even its own copy. Use `F64?` for a number that may be missing.
 - **Large values.** Each repeat gets its own copy of the answer. To share a large one, reply with `Frozen.of(value)`.
 - **Comparing.** If your request type has `==`, so do plans and reports. Two plans are equal just when they have the same destination and id in each position, the same first request and size for each distinct request, and the same limits for each destination that they use. Two reports are equal just when all their parts are.
-- **Saving.** A plan is plain data. You can copy it, and write it as JSON or bytes if your request, destination and id types allow that. Read back, it equals the original and makes the same calls in the same order, even if your store sorts the members of JSON objects, or rounds their numbers to 64-bit floats as JavaScript and jq 1.6 do. A limit that's left out isn't written in JSON, in a plan or in a record of your own.
-- **Stores that round numbers.** If a plan goes through one, keep your own numbers under 2^53: its limits, its sizes, and any in its requests, destinations and ids. Larger ones read back exactly only if nothing has rounded them. Otherwise the plan may be refused, or open with other numbers. The store also mustn't write a whole number with an exponent, as in `1e3`, which Stet's reader refuses.
+- **Saving.** A plan is plain data. You can copy it, and write it as JSON or bytes if your request, destination and id types allow that. Read back, it equals the original and makes the same calls in the same order. A limit that's left out isn't written in JSON, in a plan or in a record of your own.
+- **Stores.** That holds even if your store sorts the members of JSON objects, or rounds their numbers to 64-bit floats as JavaScript and jq 1.6 do. A plan writes its parts as strings that hold their JSON, so such a store can't change a `json.Tree`, a Decimal or anything else in them, and no type is refused on its account. Your own fields beside the plan aren't protected.
+- **Inside those strings,** JSON is read as `json.decode` reads it, whichever reader you call. So a member that your type doesn't have is skipped even by `decode_strict` and `decode_saved`, a NaN is accepted, and an error names the damaged part but not the place in it. A record that has a `version` is always written with it, and upgraded when it's read. As anywhere in Stet's JSON, a `json.RawJson` loses its whitespace.
 
 Time and memory grow in proportion to the requests and replies. The whole demo takes about 40 ms.
 
@@ -91,7 +92,7 @@ Time and memory grow in proportion to the requests and replies. The whole demo t
 | `FailedCall(call, :unavailable(reason))` | A call that failed in another way, such as a timeout. |
 | `run.next(replies, failed_calls)` | The next run. It doesn't change this one. |
 | `run.report()` | The `outcomes`, and the `unexpected` and `conflicting` replies of all rounds. A `RunOutcome` is one of a plan's four, `:rejected(reason)` or `:given_up(reason)`. It's `:unanswered` only while the request is still to be sent. |
-| `run.plan`, `run.attempts`, `run.replies` | What it started with, and all the replies so far. |
+| `run.plan`, `run.attempts`, `run.replies` | What it started with, and all the replies so far. `replies` is a `QuotedList`, which is a List that JSON writes as a string. To write it plainly, put it in a field whose type is a List. |
 
 Replies count first, even from a failed call. Then, for each call's requests that still have no reply:
 
@@ -104,7 +105,7 @@ Replies count first, even from a failed call. Then, for each call's requests tha
 - **Later rounds.** What's left of a half is a call of its own, which may be split again but is never joined with anything. The other requests are packed in order. Destinations keep the plan's order, and each one's calls are ordered by where their first requests stand in the plan. A run never waits, so pause between rounds yourself if a service needs that.
 - **One `next` is one round.** Make all of its calls first, since a call that you say nothing about uses an attempt. Hand in a late reply with the next round's, or by itself once the run is finished. It counts even if its request has ended.
 - **Refused rounds.** A call is known by its destination and its ids, in order. `next` fails with a `RoundError`: `:unknown_call` if a failure isn't for one of this round's calls, or else `:failed_twice` if two are for one call. You still have the run as it was.
-- **Comparing and saving.** A run can be compared and saved as a plan can, if your replies' values allow it too, and survives the same stores. For one that rounds numbers, also keep `attempts` and your values under 2^53. A damaged run is refused, or else still makes only calls that its plan allows.
+- **Comparing and saving.** A run can be compared and saved as a plan can, if your replies' values allow it too, and survives the same stores. For one that rounds numbers, keep `attempts` under 2^53. A damaged run is refused, or else still makes only calls that its plan allows.
 
 A round's time and memory grow roughly in proportion to the requests and the replies so far. A long id costs only its own request, wherever that stands. Each request keeps its own copy of a reason, so give a short one and not a whole response.
 
@@ -142,17 +143,19 @@ This prints `thé`, `no answer` and `thé`.
 ## Upgrading
 Plans and runs that an earlier version saved, as JSON or bytes, still open, and go on to the same calls and outcomes. To take this version, run the `stet add` command above again.
 
-If your program has recorded its types in saved/, stet may then stop it with `old-bytes` errors, because this version saves in other forms. Run this once from your project's folder, and commit saved/:
+If your program has recorded a plan or a run in saved/, stet then stops it with `old-bytes` errors, because this version saves in other forms. Run this once from your project's folder, and commit saved/:
 
 ```sh
 stet accept src/main.stet $(stet check src/main.stet 2>&1 | grep -o '[^ ]*:same' | sort -u)
 ```
 
-It gives one `stet accept` each `TYPE:same` that the errors ask for. Those depend on what you save, and stet refuses any that isn't needed. So upgrade when you have no changes of your own waiting to be accepted, or it would vouch for those too. If your main file has another name, use that in both places. Don't run the commands with `:lost` that the errors also offer, since no data has to be given up.
+It gives one `stet accept` each `TYPE:same` that the errors ask for. Those depend on what you save, and stet refuses any that isn't needed. They're this package's `Plan`, `QuotedList` and `QuotedMap`, with `SavedPlan` for JSON, and `Run` and `Standings` for runs. From the first version, they also include your own records that hold a plan. So upgrade when you have no changes of your own waiting to be accepted, or it would vouch for those too. If your main file has another name, use that in both places. Don't run the commands with `:lost` that the errors also offer, since no data has to be given up.
 
-The command warns about going back, because earlier versions may refuse what this one saves.
+The command warns about going back, because earlier versions refuse this one's JSON, and may refuse its runs' bytes.
 
-Earlier versions wrote a limit that was left out as the largest Int. If a store has already rounded that, the plan is refused. If it hasn't, open the plan and save it again before it goes through such a store.
+Stet can't follow the code that quotes a plan's JSON. So if you later change a type that's in a saved plan or run, or a `where` in a record that holds one, it asks for `:same` again, even in bytes. For JSON it doesn't say whether your change is safe, so check first that old data still reads. It does if a new field has a default.
+
+Earlier versions wrote a limit that was left out as the largest Int. If a store has already rounded that, the plan is refused. If it hasn't, open the plan and save it again before it goes through such a store. The same goes for an earlier version's plan or run that holds a tree, a Decimal or a whole number of 2^53 or more. What a store has already changed opens as it was changed, or is refused.
 
 ## What's proved
 Of plans:
@@ -169,7 +172,7 @@ Of plans:
 - Two plans are equal just when they have the same destination and id in each position, with the same first request, size and limits.
 - Equal plans give the same batches in the same order, and equal reports for the same replies.
 - A plan whose requests, destinations and ids are text reads back equal from its bytes.
-- Saving has two steps, and each reads back equal: from a plan to its saved form, a `SavedPlan`, and from that to JSON or bytes. The first does so even if the plan's Maps come back in another order.
+- Saving as bytes has two steps, and each reads back equal: from a plan to its saved form, a `SavedPlan`, and from that to bytes. The first does so even if the plan's Maps come back in another order.
 - A saved plan that lists a position without its request, or a request without a position, is always refused.
 
 Of runs:
@@ -190,14 +193,16 @@ It's also proved that none of the package's own code panics.
 - **Types.** The code is generic, but the rules are proved for the sample types and functions in proved.stet, the demo and test/scale.stet, and not for yours. Some are proved only for text destinations and values, whole-number ids, and requests that are records of text and whole numbers. Shuffling is also proved for values that are floats, that hold records, lists and Maps, or whose own `==` leaves out a field.
 - **An `==` that means "near enough"** breaks the rules for conflicts and shuffling.
 - **Your four functions** are taken to give the same answer each time. They can still panic, and so can your own `==`, or comparing a recursive value that's too deep for the stack.
-- **Saving.** The two steps are proved together only for a plan of texts that's saved as bytes. It isn't proved that a run reads back, or that a store leaves your own requests and values as they were. A store that sorts or rounds can change a `json.Tree`, or a Decimal of more than 15 digits, with no error (see REVIEWS.md).
+- **Saving.** The two steps are proved together only for a plan of texts that's saved as bytes. It isn't proved that a run reads back, that a `SavedPlan` reads back from JSON, or that a store leaves your own requests and values as they were.
 - **Maps.** That equal plans act alike assumes that no code can see how a Map is hashed.
 
 `stet add` proves again that the package doesn't panic, which takes a few seconds, whether you add it directly or add a library that uses it.
 
 ## What's only tested
-- That a format joins the two steps of saving where they're proved apart, that sorting a plan's JSON only reorders its Maps, and that plans from the first version still open. test/upgrade.sh takes a program that saved plans with that version through the command above, and opens its old bytes. It also checks that the command is needed only once.
-- That a plan comes back the same from a store that rounds numbers. tests/rounding.tests draws plans with any whole numbers under 2^53, and any limits left out.
+- That a plan reads back from JSON, and that bytes join the two steps of saving where they're proved apart.
+- That earlier versions' plans and runs still open, even once a store has sorted them. test/upgrade.sh and test/upgrade_runs.sh take programs that saved them through the command above, and open their old bytes. The first also checks that the command is needed only once.
+- That a store which sorts and rounds changes nothing. tests/exact_values.tests draws runs whose requests, ids, destinations and values hold decimals, trees, floats and any whole numbers. tests/rounding.tests draws plans with any limits left out.
+- That a long id doesn't add to its neighbors' saved size. A run's memory is only measured by hand.
 - Of a run: that its first calls are the plan's batches, which requests go in which half, that each half is one call and is never joined, how the rest are packed, the order of the calls, and that the order of failures doesn't matter.
 - That `FailedCall(call, failure)` names that call and keeps that failure. The proofs of runs take a `FailedCall` as they find it.
 - Comparing and saving runs, through the same stores as plans.

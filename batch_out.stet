@@ -12,6 +12,7 @@ part by_position, failures, reassembly, running, saving, proofs/finishing, proof
 import bytes { Bytes }
 import json { Json }
 import ./packing
+import ./quoting { QuotedMap }
 
 pub type Count = packing.Count
 pub type Amount = packing.Amount
@@ -20,6 +21,9 @@ pub type Item<Request: Owned, Id: Owned> = packing.Item<Request, Id>
 
 pub type Batch<Request: Owned, Destination: Owned, Id: Owned> =
   packing.Batch<Request, Destination, Id>
+
+// A List, which a plan or a run writes in JSON as a string.
+pub type QuotedList<T: Owned> = quoting.QuotedList<T>
 
 // Requests with the same address are one request. The destination is part of it, since two services
 // may use the same id for different things.

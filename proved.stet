@@ -211,9 +211,10 @@ pub proof fn plans_read_back_from_bytes(plan: Plan<Text, Text, Text>) {
 }
 
 // A format writes a plan as its stand-in. The prover can't follow JSON through this one, or bytes
-// if a request is a record. So for those, these two laws are the halves of a round trip.
+// if a request is a record. So for those, these two laws are the halves of a round trip. JSON's is
+// only tested, since the prover knows nothing of the lines in quoting.stet.
 pub proof fn stand_ins_read_back(saved: Saved) {
-  claim json.try_decode<Saved>(json.encode(saved)) == saved
+  tested claim json.try_decode<Saved>(json.encode(saved)) == saved
   claim bytes.try_decode<Saved>(bytes.encode(saved)) == saved
 }
 

@@ -7,7 +7,7 @@ pub type Run<Request: Owned + Copy, Destination: Owned + Copy + Key, Id: Owned +
   // How many attempts each request started with.
   pub readonly attempts: Count,
   // The replies of all rounds, in the order given.
-  pub readonly replies: List<Reply<Destination, Id, Value>>,
+  pub readonly replies: QuotedList<Reply<Destination, Id, Value>>,
   // For the requests that have been sent, and have no reply.
   progress: Standings<Destination, Id>,
 }

@@ -4,8 +4,8 @@ part of batch_out
 
 // A plan's fields before they've been checked against each other.
 pub type SavedPlan<Request: Owned, Destination: Owned + Key, Id: Owned + Key> {
-  addresses: List<Address<Destination, Id>>,
-  queues: Map<Destination, Queue<Request, Id>>,
+  addresses: QuotedList<Address<Destination, Id>>,
+  queues: QuotedMap<Destination, Queue<Request, Id>>,
 }
 
 // Without a stand-in, a reader would test Plan's claims as they're written, in quadratic time.
@@ -56,7 +56,7 @@ data Waiting<Id: Owned> { attempts_used: Amount, reason: Text?, half: Half<Id>? 
 data Half<Id: Owned> { first: Id, size: Count }
 
 Standings<Destination, Id> is StandIn {
-  fn stand_in(self) -> Map<Address<Destination, Id>, Progress<Id>> {
+  fn stand_in(self) -> QuotedMap<Address<Destination, Id>, Progress<Id>> {
     var saved = Map<Address<Destination, Id>, Progress<Id>>()
     for address, standing in self {
       saved[address] = match standing {
@@ -69,7 +69,7 @@ Standings<Destination, Id> is StandIn {
     saved
   }
 
-  fn from_stand_in(take saved: Map<Address<Destination, Id>, Progress<Id>>) -> Self? {
+  fn from_stand_in(take saved: QuotedMap<Address<Destination, Id>, Progress<Id>>) -> Self? {
     var standings = Map<Address<Destination, Id>, Standing>()
     var halves = Map<Half<Id>, NumberedHalf>()
     for address, progress in saved {

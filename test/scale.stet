@@ -1,9 +1,9 @@
 // Runs long lists of the shapes that would be slowest if any step took quadratic time, which at
 // this length would be many minutes.
 import batch_out {
-  Count, FailedCall, Limits, Outcome, Place, Plan, Reply, Run, RunOutcome, replies_to,
+  Address, Count, FailedCall, Limits, Outcome, Place, Plan, Reply, Run, RunOutcome, replies_to,
 }
-import json
+import json { Json }
 
 const length = 200_000
 
@@ -55,7 +55,24 @@ fn run_conflict() {
   Console.print("one request whose replies all differ: {Clock.monotonic() - started}")
 }
 
-// Text destinations and ids are the names of JSON's members, so sorting moves nearly all of them.
+// The plain JSON that earlier versions wrote.
+data EarlierPlan is Json { addresses: List<Address<Text, Text>>, queues: Map<Text, EarlierQueue> }
+data EarlierQueue { limits: Limits, entries: Map<Text, EarlierEntry> = Map() }
+data EarlierEntry { request: Int, size: Int }
+
+fn earlier_json(plan: TextPlan, limits: Limits) -> Text {
+  var queues = Map<Text, EarlierQueue>()
+  for batch in plan.batches() {
+    edit queue = queues.get_or_insert(batch.destination, EarlierQueue { limits })
+    for item in batch.items {
+      queue.entries[item.id] = EarlierEntry { request: item.request, size: item.size }
+    }
+  }
+
+  json.encode(EarlierPlan { addresses: plan.addresses, queues })
+}
+
+// Text destinations and ids are the names of its members, so sorting moves nearly all of them.
 fn run_sorted(shape: Str, destinations: Count) {
   started = Clock.monotonic()
   plan: TextPlan = Plan(
@@ -66,9 +83,11 @@ fn run_sorted(shape: Str, destinations: Count) {
     limits: _ => Limits { max_count: 100 },
   )
 
-  sorted = json.sort_keys(json.encode(plan)) else fail WrongAnswer { shape }
-  loaded = json.decode<TextPlan>(sorted)
-  if loaded != plan or loaded.batches() != plan.batches() { fail WrongAnswer { shape } }
+  for saved in [json.encode(plan), earlier_json(plan, Limits { max_count: 100 })] {
+    loaded = json.decode<TextPlan>(json.sort_keys(saved) else fail WrongAnswer { shape })
+    if loaded != plan or loaded.batches() != plan.batches() { fail WrongAnswer { shape } }
+  }
+
   Console.print("{shape}: {Clock.monotonic() - started}")
 }
 

@@ -1,7 +1,8 @@
 #!/bin/sh
 # Adds the package to a program that has already saved plans. upgrade/saved is what `stet accept`
-# recorded for that program: 0001 with the package's first version, and 0002 when it ran the command
-# in README.md. From either point, its old plan has to open and make the same calls.
+# recorded for that program: 0001 with the package's first version, 0002 when limits could be left
+# out of JSON, and 0003 when it ran the command in README.md for this version. From any of those
+# points, its old plan has to open and make the same calls.
 set -eu
 
 package=$PWD
@@ -56,13 +57,17 @@ check_calls() {
 cp -R "$package/test/upgrade/saved" saved
 check_calls
 
-# One that's still on the first version runs it, and gives up no data.
-rm saved/0002-*.saved
+# One that's on an earlier version runs it, and gives up no data.
 sed -n '/^```sh$/,/^```$/p' "$package/README.md" | sed '/^```/d' > upgrade
 if grep ':lost' upgrade; then
   echo 'README.md has users give up their old data' >&2
   exit 1
 fi
 
+rm saved/0003-*.saved
+sh -eu upgrade
+check_calls
+
+rm saved/000[23]-*.saved
 sh -eu upgrade
 check_calls

@@ -71,8 +71,7 @@ fn payload_of(drawn: Drawn) -> Payload {
     ordered: drawn.ordered,
     wait: time.Seconds(1us * (Int(drawn.micros).abs() * 10_000_001)),
     tree: tree(json.encode(drawn.key)),
-    raw: json.RawJson.read_json(json.pretty(json.encode(drawn.ordered)))
-      else panic("it isn't JSON"),
+    raw: json.encode_raw(drawn.ordered),
   }
 }
 

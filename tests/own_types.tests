@@ -1,5 +1,6 @@
 // A plan or a run in JSON has to treat the caller's types as the caller's own record would.
 import batch_out { Limits, Plan, Reply, Run }
+import format
 import json { Json }
 import ./rounding { through_store }
 
@@ -59,6 +60,15 @@ test "a request or a value of an earlier version is upgraded, and a current one 
   earlier = Job { run: run_of(InDollars { price: 3 }) }
   saved = each(json.encode(earlier), json.encode(current))
   expect json.decode_saved<Job<InCents>>(through_store(saved)) == current
+}
+
+pub type Secret { text: Text }
+pub Secret is format.Confidential
+
+// A server writes its replies in this way.
+test "a confidential request can be written where any other record could hold it" {
+  plan = plan_of(Secret { text: "tea" })
+  expect json.decode<Plan<Secret, Text, Int>>(json.any_encode(plan)) == plan
 }
 
 type Tagged = running(Run<Int, Text, Int, Int>) | done

@@ -1,6 +1,7 @@
 import batch_out { FailedCall, Limits, Plan, Reply, Run }
 import bytes { Bytes }
 import json { Json }
+import ./earlier_json { unquoted }
 import ./rounding { through_store }
 import ./shop { NumberRun, answers, calls, rejected, run_of, says, unavailable }
 
@@ -27,7 +28,8 @@ test "a run keeps its order when a store sorts its text destinations and ids" {
   not_found = Reply<Text, Text, Int?> { destination: "a", id: "ac", value: none }
   run = first.next([not_found], [FailedCall(first.calls()[0], :rejected("no"))])
 
-  loaded = json.decode<Run<Text, Text, Text, Int?>>(through_store(json.encode(run)))
+  text = each(json.encode(run), unquoted(json.encode(run)))
+  loaded = json.decode<Run<Text, Text, Text, Int?>>(through_store(text))
   expect loaded == run and loaded.report() == run.report()
   expect loaded.calls().map(call => call.requests()) == [["zd", "zc"], ["zb"], ["ab", "aa"]]
 }
@@ -65,16 +67,22 @@ fn troubled_run() -> NumberRun {
 }
 
 test "the saved form stays the same, so that runs from an earlier version can be read" {
+  progress = `[{"destination":"shop","id":1},`
+    + `{"pending":{"attempts_used":1,"half":{"number":0,"size":2}}},`
+    + `{"destination":"shop","id":2},`
+    + `{"pending":{"attempts_used":1,"half":{"number":0,"size":2}}},`
+    + `{"destination":"shop","id":3},`
+    + `{"pending":{"attempts_used":1,"reason":"busy","half":{"number":2,"size":1}}},`
+    + `{"destination":"shop","id":7},{"rejected":"no"},`
+    + `{"destination":"shop","id":8},{"given_up":"busy"}]`
+
   expect json.encode(troubled_run())
-    == `{"plan":`
-      + json.encode(troubled_run().plan)
-      + `,"attempts":2,"replies":[{"destination":"shop","id":6,"value":60}],"progress":[`
-      + `[{"destination":"shop","id":1},{"pending":{"attempts_used":1,"half":{"number":0,"size":2}}}],`
-      + `[{"destination":"shop","id":2},{"pending":{"attempts_used":1,"half":{"number":0,"size":2}}}],`
-      + `[{"destination":"shop","id":3},`
-      + `{"pending":{"attempts_used":1,"reason":"busy","half":{"number":2,"size":1}}}],`
-      + `[{"destination":"shop","id":7},{"rejected":"no"}],`
-      + `[{"destination":"shop","id":8},{"given_up":"busy"}]]}`
+    == json.object()
+      .put("plan", troubled_run().plan)
+      .put("attempts", 2)
+      .put("replies", `[{"destination":"shop","id":6,"value":60}]`)
+      .put("progress", progress)
+      .finish()
 }
 
 fn expect_to_finish_within_its_plan(damaged: NumberRun) {
@@ -121,8 +129,8 @@ test "a saved run that has lost a part, or whose plan is damaged, is refused" {
     (`"attempts":2`, `"attempts":0`),
     (`"replies":`, `"lost":`),
     (`"progress":`, `"lost":`),
-    (`"attempts_used":`, `"lost":`),
-    (`"id":9`, `"id":10`),
+    ("attempts_used", "lost"),
+    (`\"id\":9`, `\"id\":10`),
   )
 
   expect json.decode<NumberRun>(

@@ -2,6 +2,7 @@ import batch_out { Limits, Plan, Reply }
 import bytes { Bytes }
 import codec
 import json { Json }
+import ./earlier_json { unquoted }
 import ./helpers { Lookup, Service, order, plan_of, reply, user }
 
 type LookupPlan = Plan<Lookup, Service, Int>
@@ -33,9 +34,14 @@ const address = `{"destination":"users","id":1}`
 const entry = `[1,{"request":{"service":"users","id":1,"size":1,"note":""},"size":1}]`
 const limits = `{"max_count":2,"max_size":10}`
 
-fn saved(addresses: Str, limits_json: Str, entries: Str) -> Text {
-  queue = `{"limits":` + limits_json + `,"entries":[` + entries + "]}"
-  `{"addresses":[` + addresses + `],"queues":[["users",` + queue + "]]}"
+// Earlier versions didn't quote a plan's parts.
+fn saved(addresses: Str, limits_json: Str, entries: Str, is_quoted: Bool = true) -> Text {
+  queue = `"users",{"limits":` + limits_json + `,"entries":[` + entries + "]}"
+  if not is_quoted {
+    return `{"addresses":[` + addresses + `],"queues":[[` + queue + "]]}"
+  }
+
+  json.object().put("addresses", "[{addresses}]").put("queues", "[{queue}]").finish()
 }
 
 test "the saved form stays the same, so that plans from an earlier version can be read" {
@@ -55,18 +61,19 @@ test "a limit that's left out is left out of the saved form" {
 }
 
 test "the limits of a destination that a saved plan doesn't use don't tell it apart" {
-  loaded = json.decode<LookupPlan>(saved("", limits, ""))
+  loaded = json.decode<LookupPlan>(saved("", limits, "", is_quoted: each(true, false)))
   expect loaded == plan_of([]) and plan_of([]) == loaded
 }
 
 test "a saved plan whose parts don't agree is refused" {
+  is_quoted = each(true, false)
   damaged = each(
-    saved(address, limits, ""),
-    saved("", limits, entry),
-    saved(address + "," + address.replace("users", "orders"), limits, entry),
-    saved(address, limits, "{entry},{entry}"),
-    saved(address, limits.replace("2", "0"), entry),
-    saved(address, limits, entry.replace(`},"size":1`, `},"size":-1`)),
+    saved(address, limits, "", is_quoted),
+    saved("", limits, entry, is_quoted),
+    saved(address + "," + address.replace("users", "orders"), limits, entry, is_quoted),
+    saved(address, limits, "{entry},{entry}", is_quoted),
+    saved(address, limits.replace("2", "0"), entry, is_quoted),
+    saved(address, limits, entry.replace(`},"size":1`, `},"size":-1`), is_quoted),
   )
 
   expect json.decode<LookupPlan>(damaged) fails json.Error { .. }
@@ -74,14 +81,34 @@ test "a saved plan whose parts don't agree is refused" {
 
 // If these were given defaults, a batch could be over its destination's limits.
 test "a saved plan that has lost a size or a destination's limits is refused" {
-  whole = saved(address, limits, entry)
+  is_quoted = each(true, false)
+  whole = saved(address, limits, entry, is_quoted)
   expect json.decode<LookupPlan>(whole) == plan_of([user(1)])
 
-  damaged = each(whole.replace(`},"size":1`, "}"), whole.replace(`"limits":` + limits + ",", ""))
+  damaged = each(
+    saved(address, limits, entry.replace(`},"size":1`, "}"), is_quoted),
+    whole.replace("limits", "lost"),
+  )
+
   expect json.decode<LookupPlan>(damaged) fails json.Error { .. }
 }
 
-// Many stores do this. It matters for text destinations and ids, which are the names of members.
+test "quoted queues are refused unless they have one queue for each destination" {
+  queue = `{"limits":` + limits + `,"entries":[` + entry + "]}"
+  queues = each(
+    `["users",` + queue + `,"users",` + queue + "]",
+    `["users",` + queue + `,"orders"]`,
+    `["users",` + queue,
+    `["users",` + queue + "]]",
+    "",
+  )
+
+  damaged = json.object().put("addresses", "[{address}]").put("queues", queues).finish()
+  expect json.decode<LookupPlan>(damaged) fails json.Error { path: "queues", .. }
+}
+
+// Many stores do this. It matters in an earlier version's plan, where text destinations and ids are
+// the names of members.
 fn with_sorted_members(text: Str) -> Text { json.sort_keys(text) else panic("it isn't JSON") }
 
 type NumberPlan = Plan<Int, Text, Int>
@@ -143,7 +170,8 @@ test "an earlier version's plan is refused, and not misread, if a store has roun
 test "text ids stay in their batches when a plan's members are sorted" {
   words: List<Text> = ["tea", "jam", "bread"]
   plan = Plan(words, word => word, _ => "shop", _ => 1, _ => Limits { max_count: 2 })
-  loaded = json.decode<Plan<Text, Text, Text>>(with_sorted_members(json.encode(plan)))
+  text = each(json.encode(plan), unquoted(json.encode(plan)))
+  loaded = json.decode<Plan<Text, Text, Text>>(with_sorted_members(text))
   expect loaded == plan
   expect loaded.batches().map(batch => batch.requests()) == [["tea", "jam"], ["bread"]]
 }
@@ -175,6 +203,7 @@ test "a plan that's read back equals the original, and does the same" (
     bytes.try_decode<PagePlan>(bytes.encode(plan)) else panic("it was refused"),
     json.decode<PagePlan>(json.encode(plan)),
     json.decode<PagePlan>(with_sorted_members(json.encode(plan))),
+    json.decode<PagePlan>(with_sorted_members(unquoted(json.encode(plan)))),
   )
 
   expect loaded == plan
