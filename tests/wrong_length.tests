@@ -1,0 +1,47 @@
+// Follows README.md's advice for a list of the wrong length.
+import batch_out { Batch, FailedCall, Place, replies_to }
+import ./shop { NumberReply, NumberRun, calls, run_of, says }
+
+data Listed { call: Batch<Int, Text, Int>, values: List<Int> }
+
+fn next_as_advised(run: NumberRun, lists: [Listed], late_lists: [Listed] = []) -> NumberRun {
+  var replies = List<NumberReply>(), failed = List<FailedCall<Text, Int>>()
+  for list in lists + late_lists {
+    replies.append(replies_to(list.call, list.values.map(n => Place.value(n)))) catch _ {
+      failed.push(FailedCall(list.call, :unavailable("wrong length")))
+    }
+  }
+
+  run.next(replies, failed)
+}
+
+// The shop answers with ten times each number, but leaves some out of any list.
+fn lists_for(run: NumberRun, left_out: [Int]) -> List<Listed> {
+  run.calls().map(call => Listed {
+    call,
+    values: call.requests().filter(n => not left_out.has(n)).map(n => n * 10),
+  })
+}
+
+test "a request that's left out of every list is found, and its neighbors are answered" {
+  var run = run_of([1, 2, 3, 4], attempts: 3), rounds = List<List<List<Int>>>()
+  while not run.is_finished() {
+    rounds.push(calls(run))
+    run = next_as_advised(run, lists_for(run, left_out: [3]))
+  }
+
+  expect rounds == [[[1, 2, 3, 4]], [[1, 2], [3, 4]], [[3], [4]]]
+  expect run.report().outcomes
+    == [:answered(10), :answered(20), :rejected("wrong length"), :answered(40)]
+}
+
+test "a late list of the wrong length doesn't get its round refused" {
+  var run = run_of([1, 2, 3], attempts: 3)
+  late = Listed { call: run.calls()[0], values: [10, 20] }
+  run = run.next([says(1, 10)], [])
+  expect calls(run) == [[2, 3]]
+
+  run = next_as_advised(run, lists_for(run, left_out: []), [late])
+  expect run.is_finished()
+  expect run.report().outcomes == [:answered(10), :answered(20), :answered(30)]
+}
