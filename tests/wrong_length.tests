@@ -1,5 +1,5 @@
 // Follows README.md's advice for a list of the wrong length.
-import batch_out { Batch, FailedCall, Place, replies_to }
+import batch_out { Batch, FailedCall, Limits, Place, replies_to }
 import ./shop { NumberReply, NumberRun, calls, run_of, says }
 
 data Listed { call: Batch<Int, Text, Int>, values: List<Int> }
@@ -44,4 +44,27 @@ test "a late list of the wrong length doesn't get its round refused" {
   run = next_as_advised(run, lists_for(run, left_out: []), [late])
   expect run.is_finished()
   expect run.report().outcomes == [:answered(10), :answered(20), :answered(30)]
+}
+
+type Small = Int where 1 <= it <= 20
+
+test "whatever a service leaves out, only that is lost, even if its old lists keep coming" (
+  numbers: List<Small>,
+  left_out: List<Small>,
+  max_count: Small,
+  attempts: Small,
+) {
+  var run = run_of(numbers.map(n => Int(n)), attempts, Limits { max_count })
+  var earlier = List<Listed>()
+  while not run.is_finished() {
+    lists = lists_for(run, left_out.map(n => Int(n)))
+    run = next_as_advised(run, lists, late_lists: earlier)
+    earlier.extend(lists)
+  }
+
+  outcomes = run.report().outcomes
+  for at, n in numbers {
+    expect outcomes[at]
+      == if left_out.has(n) { :rejected("wrong length") } else { :answered(n * 10) }
+  }
 }
