@@ -1,7 +1,7 @@
 # Notes
 
 ## Open questions
-- **What should a list of values do if it's shorter or longer than its call?** The ticket on answers by position doesn't say. We refuse it whole (rule 22). Nothing shows where a value was dropped or added, so pairing any of them could give a request its neighbor's answer, against rule 3. If a service is known to leave off only its last places, its client can add those blanks.
+None.
 
 ## Rules that must always hold
 1. Each distinct request is in exactly one batch, for its own destination, or else it's reported as too large. Nothing else is sent.

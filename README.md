@@ -138,7 +138,9 @@ This prints `thé`, `no answer` and `thé`.
 
 - **Places.** A `Place` is `:value(value)` or `:blank`. Each value gives a reply with the call's destination and the id of the request in the same place, in the call's order. A blank gives no reply. If your service has no blanks, or its `none` means "not found", pass `found.map(one => Place.value(one))`, and every one is an answer.
 - **The replies are ordinary ones.** You can mix them with replies that came with ids, hand them back beside a failure for the same call, or hand them back late. For a late list, keep the call that it was for, since the run's later calls may hold other requests.
-- **A list that's too short or too long** is refused whole, since any of its values might be a neighbor's. `replies_to` fails with a `WrongLength`, which has the numbers of `requests` and `places`. In a run, catch that and report the call as failed, as in `FailedCall(call, :unavailable("wrong length"))`. If you know that a service leaves off only its last places, add those blanks yourself. A list of the right length in the wrong order can't be detected.
+- **A list that's too short or too long** is refused whole, since any of its values might be a neighbor's. `replies_to` fails with a `WrongLength`, which has the numbers of `requests` and `places`. If you know that a service leaves off only its last places, add those blanks yourself. A list of the right length in the wrong order can't be detected.
+- **In a run, report that call as rejected,** as in `FailedCall(call, :rejected("wrong length"))`. The run then halves it until each request that the service leaves out is alone, and only those are lost. `:unavailable` is for a service whose lists come short whatever it's asked. It sends the same requests again, and gives them all up if that keeps happening.
+- **Drop a late list of the wrong length,** and report no failure for it. Its call isn't one of this round's, so a failure would get the whole round refused.
 
 ## Upgrading
 Plans and runs that an earlier version saved, as JSON or bytes, still open, and go on to the same calls and outcomes. To take this version, run the `stet add` command above again.
@@ -206,7 +208,7 @@ It's also proved that none of the package's own code panics.
 - Of a run: that its first calls are the plan's batches, which requests go in which half, that each half is one call and is never joined, how the rest are packed, the order of the calls, and that the order of failures doesn't matter.
 - That `FailedCall(call, failure)` names that call and keeps that failure. The proofs of runs take a `FailedCall` as they find it.
 - Comparing and saving runs, through the same stores as plans.
-- Lists whose values are optional, so that "not found" is an answer.
+- Lists whose values are optional, so that "not found" is an answer, and that the advice for a list of the wrong length loses only the requests that were left out.
 - Which reports are equal, which of several equal replies is the answer, and what a NaN or an inexact `==` does.
 - That your functions' failures are passed on, and that sizes and limits aren't asked for twice.
 - Time. test/scale.stet runs 200,000 requests in the worst shapes that we know of.

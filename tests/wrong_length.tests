@@ -4,12 +4,18 @@ import ./shop { NumberReply, NumberRun, calls, run_of, says }
 
 data Listed { call: Batch<Int, Text, Int>, values: List<Int> }
 
+fn Listed.replies(self) -> List<NumberReply> { replies_to(@call, @values.map(n => Place.value(n))) }
+
 fn next_as_advised(run: NumberRun, lists: [Listed], late_lists: [Listed] = []) -> NumberRun {
   var replies = List<NumberReply>(), failed = List<FailedCall<Text, Int>>()
-  for list in lists + late_lists {
-    replies.append(replies_to(list.call, list.values.map(n => Place.value(n)))) catch _ {
-      failed.push(FailedCall(list.call, :unavailable("wrong length")))
+  for list in lists {
+    replies.append(list.replies()) catch _ {
+      failed.push(FailedCall(list.call, :rejected("wrong length")))
     }
+  }
+
+  for list in late_lists {
+    replies.append(list.replies() catch _ { continue })
   }
 
   run.next(replies, failed)
