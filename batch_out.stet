@@ -102,7 +102,8 @@ pub fn Plan.new<Request, Destination, Id, E>(
 
   var addresses = List<Address<Destination, Id>>(), queues = Map<Destination, Queue<Request, Id>>()
   for request in requests {
-    // `stet add` proves the claims for any function, and so needs to know that these calls return.
+    // To prove the claims for any function, as an importer may, these calls have to be known to
+    // return.
     invariant every name, queue in queues {
       limits(name) returns _ and every _, entry in queue.entries {
         size(entry.request) returns _

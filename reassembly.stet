@@ -61,7 +61,7 @@ pub fn Plan.reassemble<Request, Destination, Id, Value: Owned + Copy + Equal>(
     address => @sends(address) and (heard.get(address) else :unanswered) is :unanswered
   )
 
-  // Importers prove this function again for their own types, and these steps keep that quick.
+  // An importer may prove this function again for its own types, and these steps keep that quick.
   proof {
     prove every address in @addresses {
       ((heard.get(address) else :unanswered) is :unanswered)

@@ -1,6 +1,6 @@
 #!/bin/sh
-# Because of `must not panic`, a user's release proves some of the package's claims for their own
-# types and functions. Types for which other claims are false mustn't stop that release.
+# Because of `must not panic`, a user's release checks the package's guards for their own types and
+# functions. Types for which some of its claims are false mustn't stop that release.
 set -eu
 
 package=$PWD
