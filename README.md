@@ -151,7 +151,7 @@ If your program has recorded a plan or a run in saved/, stet then stops it with 
 stet accept src/main.stet $(stet check src/main.stet 2>&1 | grep -o '[^ ]*:same' | sort -u)
 ```
 
-It gives one `stet accept` each `TYPE:same` that the errors ask for. Those depend on what you save, and stet refuses any that isn't needed. They're this package's `Plan`, `QuotedList` and `QuotedMap`, with `SavedPlan` for JSON, and `Run` and `Standings` for runs. From the first version, they also include your own records that hold a plan. So upgrade when you have no changes of your own waiting to be accepted, or it would vouch for those too. If your main file has another name, use that in both places. Don't run the commands with `:lost` that the errors also offer, since no data has to be given up.
+That's a single `stet accept`, with every `TYPE:same` that the errors ask for. Those depend on what you save, and stet refuses any that isn't needed. They're this package's `Plan`, `QuotedList` and `QuotedMap`, with `SavedPlan` for JSON, and `Run` and `Standings` for runs. From the first version, they also include your own records that hold a plan. So upgrade when you have no changes of your own waiting to be accepted, or it would vouch for those too. If your main file has another name, use that in both places. Don't run the commands with `:lost` that the errors also offer, since no data has to be given up.
 
 The command warns about going back, because earlier versions refuse this one's JSON, and may refuse its runs' bytes.
 
