@@ -1,7 +1,8 @@
 #!/bin/sh
 # Adds the package to a program that has already saved runs. upgrade/saved_runs is what `stet accept`
-# recorded for that program, with the last version that knew a half by its first id. After just the
-# command in README.md, its old run has to open and go on to the same calls and outcomes.
+# recorded for that program: 0001 with the last version that knew a half by its first id, and 0002
+# with the first that quoted a run's parts. From either point, after just the command in README.md,
+# its old runs have to open and go on to the same calls and outcomes.
 set -eu
 
 package=$PWD
@@ -11,7 +12,6 @@ cd "$project"
 
 head -n 1 "$package/package.stet" > package.stet
 stet add "$package" local/batch_out
-cp -R "$package/test/upgrade/saved_runs" saved
 
 mkdir src
 cat > src/main.stet <<'END'
@@ -32,20 +32,50 @@ const old_hex = "81076484731b7523d9704e8502a103d85d949161d6010a4473686f7082bea07
   + "1a1ec56abaa682c090fcfa010301e082d85d61d6044473686f70c172e8831a1ec56abaa682c0"
   + "90fcfa040201e082d85d61d6054473686f70c172e8831a1ec56abaa682c090fcfa040201e0"
 
-fn main() {
-  old_bytes = codec.from_hex(old_hex) else panic("it isn't hex")
+// A run of 1, 2, 3 with a count limit of 2 and 2 attempts. [1, 2] was rejected, and 3 was answered.
+const later_hex = "81076484731b7523d9704e8502a103d85d949161d603181e4473686f7082bea078c562447368"
+  + "6f7082415fabed82ae7178ec1fffffffffffffff7f026601821837fcfa010102821837fcfa02"
+  + "0103821837fcfa0301a302d85d61d6014473686f70024473686f70034473686f706482d85d61"
+  + "d6014473686f70c183e6831a1ec56abaa682766bfcfa000100e082d85d61d6024473686f70c1"
+  + "83e6831a1ec56abaa682766bfcfa010100e0"
+
+// Prints each round's calls, and then the outcomes. Only the first round has a reply.
+fn finish(hex: Str, answered: Int) {
+  old_bytes = codec.from_hex(hex) else panic("it isn't hex")
   job = bytes.try_decode<Job>(old_bytes) else panic("the job was refused")
   if json.decode_saved<Job>(json.encode(job)) != job { panic("the job has changed") }
   Console.print("{job.run.calls().map(call => call.requests())}")
 
-  run = job.run.next([Reply { destination: "shop", id: 4, value: 40 }], [])
-  given_up = run.report().outcomes.map(outcome => outcome == :given_up(none))
-  Console.print("{run.is_finished()} {given_up}")
+  var run = job.run.next([Reply { destination: "shop", id: answered, value: answered * 10 }], [])
+  while not run.is_finished() {
+    Console.print("{run.calls().map(call => call.requests())}")
+    run = run.next([], [])
+  }
+
+  outcomes: List<Text> = run.report().outcomes.map(outcome => match outcome {
+    :answered(value) => "{value}"
+    :given_up(none) => "given up"
+    else => "something else"
+  })
+
+  Console.print(outcomes.join(", "))
+}
+
+fn main() {
+  finish(old_hex, answered: 4)
+  finish(later_hex, answered: 1)
 }
 END
 
 sed -n '/^```sh$/,/^```$/p' "$package/README.md" | sed '/^```/d' > upgrade
-sh -eu upgrade
 
-stet run src/main.stet > printed
-printf '%s\n' '[[2, 3], [4, 5]]' 'true [false, true, true, false, true]' | diff - printed
+for last in 1 2; do
+  rm -rf saved
+  cp -R "$package/test/upgrade/saved_runs" saved
+  if [ "$last" = 1 ]; then rm saved/0002-*.saved; fi
+  sh -eu upgrade
+
+  stet run src/main.stet > printed
+  printf '%s\n' '[[2, 3], [4, 5]]' '10, given up, given up, 40, given up' \
+    '[[1], [2]]' '[[2]]' '10, given up, 30' | diff - printed
+done

@@ -103,3 +103,37 @@ test "an earlier version's half is kept even if its first id is none" {
   run = each(json.decode<OptionalRun>(none_json), from_hex<OptionalRun>(none_hex))
   expect run.calls().map(call => call.requests()) == [[0, 1], [2, 3]]
 }
+
+// A run of 1, 2, 3 with a count limit of 2 and 2 attempts, as the first version that quoted its
+// parts saved it. [1, 2] was rejected, and 3 was answered.
+const quoted_json = `{"plan":{"addresses":"[{\"destination\":\"shop\",\"id\":1},`
+  + `{\"destination\":\"shop\",\"id\":2},{\"destination\":\"shop\",\"id\":3}]",`
+  + `"queues":"[\"shop\",{\"limits\":{\"max_count\":2},\"entries\":[[1,{\"request\":1,`
+  + `\"size\":1}],[2,{\"request\":2,\"size\":1}],[3,{\"request\":3,\"size\":1}]]}]"},`
+  + `"attempts":2,"replies":"[{\"destination\":\"shop\",\"id\":3,\"value\":30}]",`
+  + `"progress":"[{\"destination\":\"shop\",\"id\":1},{\"pending\":{\"attempts_used\":0,`
+  + `\"half\":{\"number\":0,\"size\":1}}},{\"destination\":\"shop\",\"id\":2},`
+  + `{\"pending\":{\"attempts_used\":0,\"half\":{\"number\":1,\"size\":1}}}]"}`
+
+const quoted_hex = "84731b7523d9704e8502a103d85d949161d603181e4473686f7082bea078c5624473686f7082"
+  + "415fabed82ae7178ec1fffffffffffffff7f026601821837fcfa010102821837fcfa02010382"
+  + "1837fcfa0301a302d85d61d6014473686f70024473686f70034473686f706482d85d61d60144"
+  + "73686f70c183e6831a1ec56abaa682766bfcfa000100e082d85d61d6024473686f70c183e683"
+  + "1a1ec56abaa682766bfcfa010100e0"
+
+test "a run from the first version that quoted its parts goes on the same, whoever reads it" {
+  var run = each(
+    json.decode<NumberRun>(quoted_json),
+    json.decode_strict<NumberRun>(quoted_json),
+    json.decode_saved<NumberRun>(quoted_json),
+    json.decode_saved<NumberRun>(through_store(quoted_json)),
+    from_hex<NumberRun>(quoted_hex),
+  )
+
+  expect calls(run) == [[1], [2]]
+  run = run.next(answers([1]), [])
+  expect calls(run) == [[2]]
+  run = run.next([], [])
+  expect run.is_finished()
+  expect run.report().outcomes == [:answered(10), :given_up(none), :answered(30)]
+}

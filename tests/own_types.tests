@@ -28,6 +28,14 @@ test "optional values, nulls, odd texts and types that only have JSON come back"
   expect_to_come_back(json.decode<Loose>(`{"name":"tea","size":1}`))
 }
 
+// A service's own JSON may be like this, though `json.decode_strict` refuses it.
+test "raw JSON that repeats a name comes back" {
+  run = run_of(json.decode<json.RawJson>(`{"a":1,"a":2}`))
+  saved = through_store(json.encode(run))
+  expect json.decode<Run<json.RawJson, Text, Int, json.RawJson>>(saved) == run
+  expect json.decode_saved<Run<json.RawJson, Text, Int, json.RawJson>>(saved) == run
+}
+
 type Query = word | inside(List<Query>)
 
 test "a run that's too deep to read back isn't written" {
