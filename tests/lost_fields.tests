@@ -1,0 +1,56 @@
+// Read as saved data, or strictly, a plan or a run never opens without a field that it was saved
+// with.
+import batch_out { Limits, Plan, Reply, Run }
+import json { Json }
+import ./rounding { through_store }
+
+data Ask is Json { item: Text, currency: Text = "USD" }
+
+// These are an Ask in two other programs, as after a rollback.
+data BareAsk is Json { item: Text }
+data RetiredAsk { item: Text }
+RetiredAsk is Json { removed = ["currency"] }
+
+const tea_in_euros = Ask { item: "tea", currency: "EUR" }
+
+fn expect_refusal<T: Json + Owned>(saved: Str) {
+  expect json.decode_saved<T>(saved) fails json.Error { .. }
+  expect json.decode_strict<T>(saved) fails json.Error { .. }
+}
+
+test "a request's field isn't dropped, unless its type lists that field as removed" {
+  plan = Plan([tea_in_euros], ask => ask.item, _ => "shop", _ => 1, _ => Limits {})
+  saved = through_store(json.encode(plan))
+  expect json.decode_saved<Plan<Ask, Text, Text>>(saved) == plan
+  expect_refusal<Plan<BareAsk, Text, Text>>(saved)
+
+  retired = json.decode_saved<Plan<RetiredAsk, Text, Text>>(saved)
+  expect retired.batches().map(call => call.requests()) == [[RetiredAsk { item: "tea" }]]
+}
+
+test "nor is a field of a reply's value" {
+  plan = Plan([1, 2], n => n, _ => "shop", _ => 1, _ => Limits {})
+  reply = Reply<Text, Int, Ask> { destination: "shop", id: 1, value: tea_in_euros }
+  run = Run<Int, Text, Int, Ask>(plan, attempts: 3).next([reply], [])
+  expect json.decode_saved<Run<Int, Text, Int, Ask>>(json.encode(run)) == run
+  expect_refusal<Run<Int, Text, Int, BareAsk>>(json.encode(run))
+}
+
+test "nor is a field of an id" {
+  plan = Plan([1], _ => tea_in_euros, _ => "shop", _ => 1, _ => Limits {})
+  expect json.decode_saved<Plan<Int, Text, Ask>>(json.encode(plan)) == plan
+  expect_refusal<Plan<Int, Text, BareAsk>>(json.encode(plan))
+}
+
+test "nor is a field of a destination" {
+  plan = Plan([1], n => n, _ => tea_in_euros, _ => 1, _ => Limits {})
+  expect json.decode_saved<Plan<Int, Ask, Int>>(json.encode(plan)) == plan
+  expect_refusal<Plan<Int, BareAsk, Int>>(json.encode(plan))
+}
+
+test "a limit whose name is misspelled isn't taken for one that was left out" {
+  saved = json.encode(Plan([1, 2, 3], n => n, _ => "shop", _ => 1, _ => Limits { max_count: 2 }))
+  plan = json.decode_strict<Plan<Int, Text, Int>>(saved)
+  expect plan.batches().map(call => call.requests()) == [[1, 2], [3]]
+  expect_refusal<Plan<Int, Text, Int>>(saved.replace("max_count", "max_cuont"))
+}
