@@ -1,6 +1,6 @@
 // Read as saved data, or strictly, a plan or a run never opens without a field that it was saved
 // with.
-import batch_out { Limits, Plan, Reply, Run }
+import batch_out { FailedCall, Limits, Plan, Reply, Run }
 import json { Json }
 import ./rounding { through_store }
 
@@ -53,4 +53,60 @@ test "a limit whose name is misspelled isn't taken for one that was left out" {
   plan = json.decode_strict<Plan<Int, Text, Int>>(saved)
   expect plan.batches().map(call => call.requests()) == [[1, 2], [3]]
   expect_refusal<Plan<Int, Text, Int>>(saved.replace("max_count", "max_cuont"))
+}
+
+type Wrapping = loose | boxed(Ask)
+data Order is Json { ask: Ask, spare: Ask?, wrapping: Wrapping }
+type OrderRun = Run<Order, Ask, Ask, Order>
+
+// There are few of each, so that repeats and replies to them are common.
+type Small = Int where 0 <= it <= 2
+data Drawn { item: Small, shop: Small, has_extras: Bool }
+
+fn ask_of(n: Small) -> Ask { Ask { item: "{n}", currency: "EUR" } }
+
+fn order_of(drawn: Drawn) -> Order {
+  ask = ask_of(drawn.item)
+  if not drawn.has_extras { return Order { ask, spare: none, wrapping: :loose } }
+  Order { ask, spare: ask_of(drawn.shop), wrapping: :boxed(ask) }
+}
+
+fn run_of(requests: [Drawn], answers: [Drawn], are_rejected: Bool) -> OrderRun {
+  plan = Plan(
+    requests.map(order_of),
+    identity: order => order.ask,
+    destination: order => order.spare else tea_in_euros,
+    size: _ => 1,
+    limits: shop => if shop == tea_in_euros { Limits {} } else { Limits { max_count: 2 } },
+  )
+
+  replies: List<Reply<Ask, Ask, Order>> = answers.map(drawn => Reply {
+    destination: ask_of(drawn.shop),
+    id: ask_of(drawn.item),
+    value: order_of(drawn),
+  })
+
+  first = OrderRun(plan, attempts: 3)
+  failed = first.calls().filter(_ => are_rejected).map(call => FailedCall(call, :rejected("no")))
+  first.next(replies, failed)
+}
+
+// Adds a member to the object that opens at this offset, which may be inside a part's string.
+fn with_extra_member(saved: Str, at: Size) -> Text {
+  rest = saved[at + 1..]
+  name = if rest.starts_with(`"`) { `"extra"` } else { `\"extra\"` }
+  saved[..at + 1] + name + ":1" + (if rest.starts_with("}") { "" } else { "," }) + rest
+}
+
+test "a run is refused if any object in it has a member that nothing would keep" (
+  requests: [Drawn; 3],
+  answers: [Drawn; 2],
+  are_rejected: Bool,
+) {
+  run = run_of(requests, answers, are_rejected)
+  saved = json.encode(run)
+  expect json.decode_saved<OrderRun>(saved) == run and json.decode_strict<OrderRun>(saved) == run
+  for at, byte in saved.bytes {
+    if byte == '{' { expect_refusal<OrderRun>(with_extra_member(saved, at)) }
+  }
 }
