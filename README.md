@@ -78,7 +78,11 @@ This prints `tea costs 250`, `jam was given up: no reply`, `??? was rejected: ba
 - **Comparing.** If your request type has `==`, so do plans and reports. Two plans are equal just when they have the same destination and id in each position, the same first request and size for each distinct request, and the same limits for each destination that they use. Two reports are equal just when all their parts are.
 - **Saving.** A plan is plain data. You can copy it, and write it as JSON or bytes if your request, destination and id types allow that. Read back, it equals the original and makes the same calls in the same order. A limit that's left out isn't written in JSON, in a plan or in a record of your own.
 - **Stores.** That holds even if your store sorts the members of JSON objects, or rounds their numbers to 64-bit floats as JavaScript and jq 1.6 do. A plan writes its parts as strings that hold their JSON, so such a store can't change a `json.Tree`, a Decimal or anything else in them, and no type is refused on its account. Your own fields beside the plan aren't protected.
-- **Inside those strings,** JSON is read as `json.decode` reads it, whichever reader you call. So a member that your type doesn't have is skipped even by `decode_strict` and `decode_saved`, a NaN is accepted, and an error names the damaged part but not the place in it. A record that has a `version` is always written with it, and upgraded when it's read. As anywhere in Stet's JSON, a `json.RawJson` loses its whitespace.
+- **Inside those strings,** the package can't tell which reader you called, so it reads them all alike. An error names the damaged part, but not the place in it.
+  - A member that your type doesn't have is refused, unless the type lists it in `removed` or keeps it in a `json.Unknown`. That's so even under `json.decode`, which skips unknown members elsewhere. So a rollback or a misspelling never drops a field.
+  - A NaN or an infinity is accepted, even with `accepts_non_finite: false`, or in a server's request. To refuse one, say so in your type, as in `F64 where it.is_finite()`.
+  - A `json.RawJson` or a `json.Tree` may repeat a name, even under `decode_strict`. As anywhere in Stet's JSON, a `RawJson` loses its whitespace.
+  - A record that has a `version` is always written with it, and upgraded when it's read.
 
 Time and memory grow in proportion to the requests and replies. The whole demo takes about 40 ms.
 

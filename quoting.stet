@@ -58,7 +58,18 @@ fn get_plain<T: Json, I: Reader of json.In>(edit input: I, depth: Levels) -> T? 
 
 fn get_quoted<T: Json + Owned, I: Reader of json.In>(edit input: I) -> T? {
   text = try input.text()
-  input.read_or_unfit(json.try_decode<T>(text), "is damaged, or was saved with other types")
+  input.read_or_unfit(decoded<T>(text), "is damaged, or was saved with other types")
+}
+
+// This refuses an unknown member whichever reader was called. Asking which would take `Reader.own`,
+// and `stet add` would then tell users that the package has a call of `panic`. `json.decode_saved`
+// isn't used, since it would make every program record its plans in saved/.
+fn decoded<T: Json + Owned>(text: Str) -> T? {
+  json.decode_strict<T>(text) catch error {
+    // Raw JSON may repeat a name. That's only reported once no member has been found unknown, and
+    // the other reader still refuses a field or a key that's repeated.
+    if error.cause is :duplicate_name { json.try_decode<T>(text) } else { none }
+  }
 }
 
 // This keeps the checks that a build makes of the caller's types, such as that `json.encode` isn't

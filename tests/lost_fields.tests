@@ -55,6 +55,32 @@ test "a limit whose name is misspelled isn't taken for one that was left out" {
   expect_refusal<Plan<Int, Text, Int>>(saved.replace("max_count", "max_cuont"))
 }
 
+data RawAsk is Json { raw: json.RawJson, currency: Text = "USD" }
+data BareRawAsk is Json { raw: json.RawJson }
+
+test "raw JSON that repeats a name doesn't hide a field that would be dropped" {
+  ask = RawAsk { raw: json.decode<json.RawJson>(`{"a":1,"a":2}`), currency: "EUR" }
+  saved = json.encode(Plan([ask], _ => 1, _ => "shop", _ => 1, _ => Limits {}))
+  expect_refusal<Plan<BareRawAsk, Text, Int>>(saved)
+  expect_refusal<Plan<RawAsk, Text, Int>>(saved.replace(`\"size`, `\"size\":1,\"size`))
+}
+
+// README.md gives the next two as limits.
+test "the ordinary reader skips an unknown member beside a plan's parts, but not inside them" {
+  plan = Plan([tea_in_euros], ask => ask.item, _ => "shop", _ => 1, _ => Limits {})
+  expect json.decode<Plan<Ask, Text, Text>>(with_extra_member(json.encode(plan), at: 0)) == plan
+  expect json.decode<Plan<BareAsk, Text, Text>>(json.encode(plan)) fails json.Error { .. }
+}
+
+type Finite = F64 where it.is_finite()
+
+test "a NaN is accepted by every reader, unless its type rules it out" {
+  saved = json.encode(Plan([0.0 / 0.0], _ => 1, _ => "shop", _ => 1, _ => Limits {}))
+  plan = json.decode<Plan<F64, Text, Int>>(saved, accepts_non_finite: each(true, false))
+  expect plan.batches().size == 1
+  expect json.decode<Plan<Finite, Text, Int>>(saved) fails json.Error { .. }
+}
+
 type Wrapping = loose | boxed(Ask)
 data Order is Json { ask: Ask, spare: Ask?, wrapping: Wrapping }
 type OrderRun = Run<Order, Ask, Ask, Order>
