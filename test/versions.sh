@@ -67,3 +67,66 @@ sh -eu accept
 stet run src/main.stet -- "$from_version_1" "$unquoted" > printed
 sed 1d printed > calls
 printf '%s\n' '[[300]]' '[[300]]' '[[300]]' | diff - calls
+
+# In this program, each of four types has one place, so none can make up for another. Each run is
+# written with the old type in that place, and read with the new one.
+write_each_place() {
+  cat > src/main.stet <<END
+import json { Json }
+import local/batch_out { Limits, Plan, Reply, Run }
+
+$(for name in Request Destination Id Value; do in_cents "Priced$name"; done)
+
+data Job<R: Owned + Copy, D: Owned + Copy + Key, I: Owned + Copy + Key, V: Owned + Copy> {
+  run: Run<R, D, I, V>,
+}
+
+Job<R: Json, D: Json, I: Json, V: Json> is Json { is_saved = $1 }
+
+// The request has used an attempt, and there's a reply from the round after.
+fn job_of<R: Owned + Copy, D: Owned + Copy + Key, I: Owned + Copy + Key, V: Owned + Copy>(
+  request: R,
+  destination: D,
+  ids: (I, I),
+  value: V,
+) -> Job<R, D, I, V> {
+  plan = Plan([copy request], _ => copy ids.0, _ => copy destination, _ => 1, _ => Limits {})
+  run = Run<R, D, I, V>(plan, attempts: 3).next([], [])
+  Job { run: run.next([Reply { destination, id: ids.1, value }], []) }
+}
+
+fn check<Old: Json, New: Json + Owned + Equal>(earlier: Old, current: New) {
+  for saved in [json.encode(earlier), json.encode(current)] {
+    if json.decode<New>(saved) != current { panic("it wasn't upgraded just once") }
+  }
+}
+
+fn main() {
+  check(
+    job_of(PricedRequestV1 { price: 3 }, 0, (1, 2), 10),
+    job_of(PricedRequest { price: 300 }, 0, (1, 2), 10),
+  )
+
+  check(
+    job_of(1, PricedDestinationV1 { price: 3 }, (1, 2), 10),
+    job_of(1, PricedDestination { price: 300 }, (1, 2), 10),
+  )
+
+  check(
+    job_of(1, 0, (PricedIdV1 { price: 3 }, PricedIdV1 { price: 4 }), 10),
+    job_of(1, 0, (PricedId { price: 300 }, PricedId { price: 400 }), 10),
+  )
+
+  check(
+    job_of(1, 0, (1, 2), PricedValueV1 { price: 3 }),
+    job_of(1, 0, (1, 2), PricedValue { price: 300 }),
+  )
+}
+END
+}
+
+rm -r saved
+for is_saved in true false; do
+  write_each_place $is_saved
+  stet run src/main.stet
+done
