@@ -28,6 +28,7 @@ None.
 22. A list is refused just when it doesn't have one place for each of its call's requests, and then it gives no replies.
 23. The length of one request's id doesn't multiply the memory or saved size of its neighbors.
 24. Read as saved data, or strictly, a plan or run never opens with one of my fields silently dropped, unless my type lists that field as removed.
+25. A record with versions builds and is upgraded wherever it stands: in a request, an id, a destination or a value, even if it's nowhere else.
 
 ## Other rules
 - A reply to a request that was too large is unexpected, and the request stays too large.

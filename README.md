@@ -82,7 +82,7 @@ This prints `tea costs 250`, `jam was given up: no reply`, `??? was rejected: ba
   - A member that your type doesn't have is refused, unless the type lists it in `removed` or keeps it in a `json.Unknown`. That's so even under `json.decode`, which skips unknown members elsewhere. So a rollback or a misspelling never drops a field.
   - A NaN or an infinity is accepted, even with `accepts_non_finite: false`, or in a server's request. To refuse one, say so in your type, as in `F64 where it.is_finite()`.
   - A `json.RawJson` or a `json.Tree` may repeat a name, even under `decode_strict`. As anywhere in Stet's JSON, a `RawJson` loses its whitespace.
-  - A record that has a `version` is always written with it, and upgraded when it's read.
+  - A record that has a `version` is always written with it, and upgraded when it's read, whether it's in a request, an id, a destination or a value. A program that has one needs `stet accept` before a release, even if it marks nothing as saved.
 
 Time and memory grow in proportion to the requests and replies. The whole demo takes about 40 ms.
 
@@ -155,7 +155,7 @@ If your program has recorded a plan or a run in saved/, stet then stops it with 
 stet accept src/main.stet $(stet check src/main.stet 2>&1 | grep -o '[^ ]*:same' | sort -u)
 ```
 
-That's a single `stet accept`, with every `TYPE:same` that the errors ask for. Those depend on what you save, and stet refuses any that isn't needed. They're this package's `Plan`, `QuotedList` and `QuotedMap`, with `SavedPlan` for JSON, and `Run` and `Standings` for runs. From the first version, they also include your own records that hold a plan. So upgrade when you have no changes of your own waiting to be accepted, or it would vouch for those too. If your main file has another name, use that in both places. Don't run the commands with `:lost` that the errors also offer, since no data has to be given up.
+That's a single `stet accept`, with every `TYPE:same` that the errors ask for. Those depend on what you save, and stet refuses any that isn't needed. They're this package's types, such as `Plan` and `QuotedMap`, and your own records that hold a plan or a run. So upgrade when you have no changes of your own waiting to be accepted, or it would vouch for those too. If your main file has another name, use that in both places. Don't run the commands with `:lost` that the errors also offer, since no data has to be given up.
 
 The command warns about going back, because earlier versions refuse this one's JSON, and may refuse its runs' bytes.
 

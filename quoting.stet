@@ -2,48 +2,48 @@
 // round a number, but it leaves a string alone. So these types write their JSON inside a string.
 // They also read the plain JSON that earlier versions wrote, and their bytes are as usual.
 //
-// Each `where true` makes a type that can have its own line, and is otherwise a List or a Map.
+// Users' saved/ folders know the types here by name.
 
 import format { Coded, Features, Levels, Reader }
 import json { Json }
 
+// The `where` makes a type that can have its own line, and is otherwise a List.
 pub type QuotedList<T: Owned> = List<T> where true
-pub type QuotedMap<K: Owned + Key, V: Owned> = Map<K, V> where true
+
+// M is a Map. If this named a Map's own writer, `stet add` would tell users that the package has a
+// call of `panic`.
+pub type QuotedMap<M: Owned> = distinct M
 
 pub QuotedList<T: Json> is Json {
   fn features() -> Features { checked_features<List<T>> }
 
-  fn put_to(self, edit out: json.Out, depth: Levels) {
-    put_quoted(edit out, inside => Json.put_to(self[..], edit inside, depth))
-  }
+  fn put_to(self, edit out: json.Out, depth: Levels) { put_quoted(self[..], edit out, depth) }
 
   fn get_from<I: Reader of json.In>(edit input: I, depth: Levels) -> Self? {
     if not try is_at_string(edit input) { return try get_plain<List<T>, I>(edit input, depth) }
-    (try get_quoted<WholeList<T>, I>(edit input)).value
+    try get_quoted(edit input, list_in<T>)
   }
 }
 
-pub QuotedMap<K: Json, V: Json> is Json {
-  fn features() -> Features { checked_features<Map<K, V>> }
+pub QuotedMap<M: Json + WasInTurn> is Json {
+  fn features() -> Features { checked_features<M> }
 
-  fn put_to(self, edit out: json.Out, depth: Levels) {
-    put_quoted(edit out, inside => put_entries(self, edit inside, depth))
-  }
+  fn put_to(self, edit out: json.Out, depth: Levels) { put_quoted(@value, edit out, depth) }
 
   fn get_from<I: Reader of json.In>(edit input: I, depth: Levels) -> Self? {
-    if not try is_at_string(edit input) { return try get_plain<Map<K, V>, I>(edit input, depth) }
-    (try get_quoted<WholeMap<K, V>, I>(edit input)).value
+    if not try is_at_string(edit input) { return QuotedMap(try get_plain<M, I>(edit input, depth)) }
+    QuotedMap(try get_quoted(edit input, map_in<M>))
   }
 }
 
-fn put_quoted(edit out: json.Out, put: fn(edit json.Out)) {
+fn put_quoted<T: Json>(value: T, edit out: json.Out, depth: Levels) {
   // This is an empty writer with the same rights, such as to write a Confidential value in a reply.
   written = replace(edit out.text, "")
   var inside = copy out
   out.text = written
 
   inside.use_versions()
-  put(edit inside)
+  Json.put_to(value, edit inside, depth)
   if inside.fits() { out.put_text(inside.taken()) } else { out.too_far() }
 }
 
@@ -56,9 +56,16 @@ fn get_plain<T: Json, I: Reader of json.In>(edit input: I, depth: Levels) -> T? 
   T.get_from(edit input, depth)
 }
 
-fn get_quoted<T: Json + Owned, I: Reader of json.In>(edit input: I) -> T? {
+fn get_quoted<T: Owned, I: Reader of json.In>(edit input: I, value_in: fn(Str) -> T?) -> T? {
   text = try input.text()
-  input.read_or_unfit(decoded<T>(text), "is damaged, or was saved with other types")
+  input.read_or_unfit(value_in(text), "is damaged, or was saved with other types")
+}
+
+fn list_in<T: Json + Owned>(text: Str) -> List<T>? { (try decoded<WholeList<T>>(text)).value }
+
+// No text has both forms, unless it's empty, since the maps' values are never written as lists.
+fn map_in<M: Json + Owned + WasInTurn>(text: Str) -> M? {
+  if decoded<Whole<M>>(text) is some(whole) { whole.value } else { M.read_in_turn(text) }
 }
 
 // This refuses an unknown member whichever reader was called. Asking which would take `Reader.own`,
@@ -79,8 +86,8 @@ const checked_features<T: Json>: Features = {
   format.features_of<T, json.Format>
 }
 
-// The next two are what's inside a string. Only a type that `is_saved` upgrades the records in it,
-// but that also makes a program record it in saved/. So it's only said if there's a need.
+// The types below are what's inside a string. Only a type that `is_saved` upgrades the records in
+// it, but that also makes a program record it in saved/. So it's only said if there's a need.
 const has_versions<T: Json>: Bool = format.layout<T, json.Format>.types.any(
   declared => declared.laid is :record(record) and record.version > 1
 )
@@ -89,12 +96,24 @@ type WholeList<T: Owned> = distinct List<T>
 
 WholeList<T: Json> is Json { is_saved = has_versions<List<T>> }
 
+type Whole<M: Owned> = distinct M
+
+Whole<M: Json> is Json { is_saved = has_versions<M> }
+
+// An earlier version wrote a Map's string as one list, of its keys and values in turn.
+trait WasInTurn { read_in_turn(text: Str) -> Self? uses nothing }
+
+pub Map<K: Json + Owned, V: Json + Owned> is WasInTurn {
+  fn read_in_turn(text: Str) -> Self? { (try decoded<WholeMap<K, V>>(text)).value }
+}
+
 type WholeMap<K: Owned + Key, V: Owned> = distinct Map<K, V>
 
 WholeMap<K: Json, V: Json> is Json {
   is_saved = has_versions<Map<K, V>>
 
-  fn put_to(self, edit out: json.Out, depth: Levels) { put_entries(@value, edit out, depth) }
+  // A line has to have a writer, but this type is only read.
+  fn put_to(self, edit out: json.Out, _: Levels) { out.too_far() }
 
   fn get_from<I: Reader of json.In>(edit input: I, depth: Levels) -> Self? {
     var map = Map<K, V>()
@@ -108,18 +127,4 @@ WholeMap<K: Json, V: Json> is Json {
 
     none
   }
-}
-
-// Writes a list of keys and values in turn. If this called a Map's own writer, `stet add` would
-// tell users that the package has a call of `panic`.
-fn put_entries<K: Json + Key, V: Json>(map: Map<K, V>, edit out: json.Out, depth: Levels) {
-  out.open_list(2 * map.size)
-  for at in 0..map.size {
-    out.item(2 * at)
-    Json.put_to(map.key_at(at), edit out, depth)
-    out.item(2 * at + 1)
-    Json.put_to(map.value_at(at), edit out, depth)
-  }
-
-  out.close(:list)
 }

@@ -5,13 +5,13 @@ part of batch_out
 // A plan's fields before they've been checked against each other.
 pub type SavedPlan<Request: Owned, Destination: Owned + Key, Id: Owned + Key> {
   addresses: QuotedList<Address<Destination, Id>>,
-  queues: QuotedMap<Destination, Queue<Request, Id>>,
+  queues: QuotedMap<Map<Destination, Queue<Request, Id>>>,
 }
 
 // Without a stand-in, a reader would test Plan's claims as they're written, in quadratic time.
 pub Plan<Request, Destination, Id> is StandIn {
   fn stand_in(self) -> SavedPlan<Request, Destination, Id> {
-    SavedPlan { addresses: @addresses, queues: @queues }
+    SavedPlan { addresses: @addresses, queues: QuotedMap(@queues) }
   }
 
   rejection = "must have an entry for each address, and no others"
@@ -22,7 +22,8 @@ pub Plan<Request, Destination, Id> is StandIn {
     claim (result is not none) == (old saved).is_sound()
     claim if result is some(plan) { identical(plan.stand_in(), old saved) }
 
-    SavedPlan { addresses, queues } = take saved
+    addresses = take saved.addresses
+    queues = (take saved.queues).value
     for address in addresses {
       if not (try queues.get(address.destination)).entries.has(address.id) { return none }
     }
@@ -56,7 +57,7 @@ data Waiting<Id: Owned> { attempts_used: Amount, reason: Text?, half: Half<Id>? 
 data Half<Id: Owned> { first: Id, size: Count }
 
 Standings<Destination, Id> is StandIn {
-  fn stand_in(self) -> QuotedMap<Address<Destination, Id>, Progress<Id>> {
+  fn stand_in(self) -> QuotedMap<Map<Address<Destination, Id>, Progress<Id>>> {
     var saved = Map<Address<Destination, Id>, Progress<Id>>()
     for address, standing in self {
       saved[address] = match standing {
@@ -66,13 +67,13 @@ Standings<Destination, Id> is StandIn {
       }
     }
 
-    saved
+    QuotedMap(saved)
   }
 
-  fn from_stand_in(take saved: QuotedMap<Address<Destination, Id>, Progress<Id>>) -> Self? {
+  fn from_stand_in(take saved: QuotedMap<Map<Address<Destination, Id>, Progress<Id>>>) -> Self? {
     var standings = Map<Address<Destination, Id>, Standing>()
     var halves = Map<Half<Id>, NumberedHalf>()
-    for address, progress in saved {
+    for address, progress in saved.value {
       standings[address] = match progress {
         :pending(pending) => :waiting(pending)
         :waiting(Waiting { attempts_used, reason, half }) => :waiting(Pending {
@@ -99,8 +100,8 @@ fn numbered<Id: Owned + Copy + Key>(
 
 // Whether the queues hold every request, and nothing else.
 spec fn SavedPlan.is_sound(self) -> Bool {
-  (every address in @addresses { has_entry(@queues, address) })
-    and every destination, queue in @queues {
+  (every address in @addresses { has_entry(@queues.value, address) })
+    and every destination, queue in @queues.value {
       every id, _ in queue.entries { @addresses.has(Address { destination, id }) }
     }
 }

@@ -1,8 +1,9 @@
 #!/bin/sh
 # Adds the package to a program that has already saved plans. upgrade/saved is what `stet accept`
 # recorded for that program: 0001 with the package's first version, 0002 when limits could be left
-# out of JSON, and 0003 when it ran the command in README.md for this version. From any of those
-# points, its old plan has to open and make the same calls.
+# out of JSON, 0003 when a plan's parts were first quoted, and 0004 when it ran the command in
+# README.md for this version. From any of those points, its old plan has to open and make the same
+# calls.
 set -eu
 
 package=$PWD
@@ -64,10 +65,8 @@ if grep ':lost' upgrade; then
   exit 1
 fi
 
-rm saved/0003-*.saved
-sh -eu upgrade
-check_calls
-
-rm saved/000[23]-*.saved
-sh -eu upgrade
-check_calls
+for later in 4 34 234; do
+  rm saved/000["$later"]-*.saved
+  sh -eu upgrade
+  check_calls
+done

@@ -1,25 +1,44 @@
-// Rewrites a saved plan or run in the plain JSON of earlier versions, which a store can change.
+// Rewrites a saved plan or run in the forms of earlier versions.
 import json { Tree }
 
-// The destinations have to be texts.
+pub fn in_each_form(text: Str) -> Text { each(Text(text), in_turn(text), unquoted(text)) }
+
+// This is plain JSON, which a store can change.
 pub fn unquoted(text: Str) -> Text {
+  with_parts(text, ["addresses", "queues", "replies", "progress"], part => copy part)
+}
+
+// Here a Map's string has a list of its keys and values in turn.
+pub fn in_turn(text: Str) -> Text {
+  with_parts(text, ["queues", "progress"], map => {
+    var items = List<Tree>()
+    if map is :list(pairs) {
+      for pair in pairs {
+        :list(key_and_value) = pair else panic("it isn't a pair")
+        items.extend(key_and_value)
+      }
+    } else {
+      for member in map.root().as_object() else panic("it isn't a map") {
+        items.push(json.from_text(member.name))
+        items.push(tree_of(member.value.json()))
+      }
+    }
+
+    json.from_text(Tree.list(items).json())
+  })
+}
+
+fn with_parts(text: Str, names: [Str], change: fn(Tree) -> Tree) -> Text {
   var tree = tree_of(text)
-  unquote_parts(edit tree)
-  _ = tree.edit_at(["plan"], plan => unquote_parts(edit plan))
+  for name in names {
+    for path in [List.filled(1, name), ["plan", name]] {
+      _ = tree.edit_at(path, part => {
+        part = change(tree_of(part.as_text() else panic("it isn't a string")))
+      })
+    }
+  }
+
   tree.json()
 }
 
 fn tree_of(text: Str) -> Tree { Tree.read_json(text) else panic("it isn't JSON") }
-
-fn unquote_parts(edit tree: Tree) {
-  for name in ["addresses", "queues", "replies", "progress"] {
-    :list(items) = tree_of(tree.at(name).as_text() else continue) else panic("it isn't a list")
-    _ = tree.put(name, match name {
-      "queues" => json.from_members(items.chunks(2).map(pair => (key_of(pair), copy pair[1])))
-      "progress" => :list(items.chunks(2).map(pair => Tree.list(copy pair)))
-      else => :list(items)
-    })
-  }
-}
-
-fn key_of(pair: [Tree]) -> Str { pair[0].as_text() else panic("the destination isn't a text") }

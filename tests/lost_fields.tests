@@ -2,6 +2,7 @@
 // with.
 import batch_out { FailedCall, Limits, Plan, Reply, Run }
 import json { Json }
+import ./earlier_json { in_each_form }
 import ./rounding { through_store }
 
 data Ask is Json { item: Text, currency: Text = "USD" }
@@ -130,7 +131,7 @@ test "a run is refused if any object in it has a member that nothing would keep"
   are_rejected: Bool,
 ) {
   run = run_of(requests, answers, are_rejected)
-  saved = json.encode(run)
+  saved = in_each_form(json.encode(run))
   expect json.decode_saved<OrderRun>(saved) == run and json.decode_strict<OrderRun>(saved) == run
   for at, byte in saved.bytes {
     if byte == '{' { expect_refusal<OrderRun>(with_extra_member(saved, at)) }

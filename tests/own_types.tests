@@ -2,6 +2,7 @@
 import batch_out { Limits, Plan, Reply, Run }
 import format
 import json { Json }
+import ./earlier_json { in_each_form }
 import ./rounding { through_store }
 
 fn plan_of<Request: Owned + Copy>(request: Request) -> Plan<Request, Text, Int> {
@@ -66,8 +67,19 @@ Job<T: Json> is Json { is_saved = true }
 test "a request or a value of an earlier version is upgraded, and a current one isn't" {
   current = Job { run: run_of(InCents { price: 300 }) }
   earlier = Job { run: run_of(InDollars { price: 3 }) }
-  saved = each(json.encode(earlier), json.encode(current))
+  saved = in_each_form(each(json.encode(earlier), json.encode(current)))
   expect json.decode_saved<Job<InCents>>(through_store(saved)) == current
+}
+
+test "a version that's newer than the program's is refused" {
+  saved = in_each_form(json.encode(Job { run: run_of(InCents { price: 300 }) }))
+  expect json.decode<Job<InDollars>>(saved) fails json.Error { .. }
+}
+
+// A list of two could be mistaken for a key and its value.
+test "destinations that are lists come back in every form" (names: List<List<Int>>) {
+  plan = Plan(names, _ => 1, name => copy name, _ => 1, _ => Limits {})
+  expect json.decode<Plan<List<Int>, List<Int>, Int>>(in_each_form(json.encode(plan))) == plan
 }
 
 pub type Secret { text: Text }

@@ -2,7 +2,7 @@
 import batch_out { Amount, Limits, Plan, Reply }
 import bytes { Bytes }
 import json { Json }
-import ./earlier_json { unquoted }
+import ./earlier_json { in_each_form }
 
 type NumberPlan = Plan<Int, Text, Int>
 
@@ -135,7 +135,7 @@ test "if the caller's numbers are under 2^53, any plan comes back from the store
   replies: List<Reply<Text, Text, Bool>> =
     answers.map(((host, id, value)) => Reply { destination: "{host}", id: "{id}", value })
   plan = each(first, first.reassemble(replies.first_items(1)).retry)
-  text = each(json.encode(plan), unquoted(json.encode(plan)))
+  text = in_each_form(json.encode(plan))
   loaded = json.decode<Plan<Request, Text, Text>>(through_store(text))
   expect loaded == plan
   expect loaded.batches() == plan.batches() and loaded.too_large() == plan.too_large()

@@ -1,7 +1,7 @@
 import batch_out { FailedCall, Limits, Plan, Reply, Run }
 import bytes { Bytes }
 import json { Json }
-import ./earlier_json { unquoted }
+import ./earlier_json { in_each_form }
 import ./rounding { through_store }
 import ./shop { NumberRun, answers, calls, rejected, run_of, says, unavailable }
 
@@ -28,7 +28,7 @@ test "a run keeps its order when a store sorts its text destinations and ids" {
   not_found = Reply<Text, Text, Int?> { destination: "a", id: "ac", value: none }
   run = first.next([not_found], [FailedCall(first.calls()[0], :rejected("no"))])
 
-  text = each(json.encode(run), unquoted(json.encode(run)))
+  text = in_each_form(json.encode(run))
   loaded = json.decode<Run<Text, Text, Text, Int?>>(through_store(text))
   expect loaded == run and loaded.report() == run.report()
   expect loaded.calls().map(call => call.requests()) == [["zd", "zc"], ["zb"], ["ab", "aa"]]
@@ -67,14 +67,14 @@ fn troubled_run() -> NumberRun {
 }
 
 test "the saved form stays the same, so that runs from an earlier version can be read" {
-  progress = `[{"destination":"shop","id":1},`
-    + `{"pending":{"attempts_used":1,"half":{"number":0,"size":2}}},`
-    + `{"destination":"shop","id":2},`
-    + `{"pending":{"attempts_used":1,"half":{"number":0,"size":2}}},`
-    + `{"destination":"shop","id":3},`
-    + `{"pending":{"attempts_used":1,"reason":"busy","half":{"number":2,"size":1}}},`
-    + `{"destination":"shop","id":7},{"rejected":"no"},`
-    + `{"destination":"shop","id":8},{"given_up":"busy"}]`
+  progress = `[[{"destination":"shop","id":1},`
+    + `{"pending":{"attempts_used":1,"half":{"number":0,"size":2}}}],`
+    + `[{"destination":"shop","id":2},`
+    + `{"pending":{"attempts_used":1,"half":{"number":0,"size":2}}}],`
+    + `[{"destination":"shop","id":3},`
+    + `{"pending":{"attempts_used":1,"reason":"busy","half":{"number":2,"size":1}}}],`
+    + `[{"destination":"shop","id":7},{"rejected":"no"}],`
+    + `[{"destination":"shop","id":8},{"given_up":"busy"}]]`
 
   expect json.encode(troubled_run())
     == json.object()

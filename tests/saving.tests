@@ -2,7 +2,7 @@ import batch_out { Limits, Plan, Reply }
 import bytes { Bytes }
 import codec
 import json { Json }
-import ./earlier_json { unquoted }
+import ./earlier_json { in_each_form }
 import ./helpers { Lookup, Service, order, plan_of, reply, user }
 
 type LookupPlan = Plan<Lookup, Service, Int>
@@ -34,14 +34,17 @@ const address = `{"destination":"users","id":1}`
 const entry = `[1,{"request":{"service":"users","id":1,"size":1,"note":""},"size":1}]`
 const limits = `{"max_count":2,"max_size":10}`
 
-// Earlier versions didn't quote a plan's parts.
-fn saved(addresses: Str, limits_json: Str, entries: Str, is_quoted: Bool = true) -> Text {
+// Earlier versions didn't quote a plan's parts, or else quoted a Map's keys and values in turn.
+type Form = current | in_turn | plain
+
+fn saved(addresses: Str, limits_json: Str, entries: Str, form: Form = :current) -> Text {
   queue = `"users",{"limits":` + limits_json + `,"entries":[` + entries + "]}"
-  if not is_quoted {
+  if form is :plain {
     return `{"addresses":[` + addresses + `],"queues":[[` + queue + "]]}"
   }
 
-  json.object().put("addresses", "[{addresses}]").put("queues", "[{queue}]").finish()
+  queues = if form is :in_turn { "[{queue}]" } else { "[[{queue}]]" }
+  json.object().put("addresses", "[{addresses}]").put("queues", queues).finish()
 }
 
 test "the saved form stays the same, so that plans from an earlier version can be read" {
@@ -61,19 +64,19 @@ test "a limit that's left out is left out of the saved form" {
 }
 
 test "the limits of a destination that a saved plan doesn't use don't tell it apart" {
-  loaded = json.decode<LookupPlan>(saved("", limits, "", is_quoted: each(true, false)))
+  loaded = json.decode<LookupPlan>(saved("", limits, "", form: each(Form.all)))
   expect loaded == plan_of([]) and plan_of([]) == loaded
 }
 
 test "a saved plan whose parts don't agree is refused" {
-  is_quoted = each(true, false)
+  form = each(Form.all)
   damaged = each(
-    saved(address, limits, "", is_quoted),
-    saved("", limits, entry, is_quoted),
-    saved(address + "," + address.replace("users", "orders"), limits, entry, is_quoted),
-    saved(address, limits, "{entry},{entry}", is_quoted),
-    saved(address, limits.replace("2", "0"), entry, is_quoted),
-    saved(address, limits, entry.replace(`},"size":1`, `},"size":-1`), is_quoted),
+    saved(address, limits, "", form),
+    saved("", limits, entry, form),
+    saved(address + "," + address.replace("users", "orders"), limits, entry, form),
+    saved(address, limits, "{entry},{entry}", form),
+    saved(address, limits.replace("2", "0"), entry, form),
+    saved(address, limits, entry.replace(`},"size":1`, `},"size":-1`), form),
   )
 
   expect json.decode<LookupPlan>(damaged) fails json.Error { .. }
@@ -81,12 +84,12 @@ test "a saved plan whose parts don't agree is refused" {
 
 // If these were given defaults, a batch could be over its destination's limits.
 test "a saved plan that has lost a size or a destination's limits is refused" {
-  is_quoted = each(true, false)
-  whole = saved(address, limits, entry, is_quoted)
+  form = each(Form.all)
+  whole = saved(address, limits, entry, form)
   expect json.decode<LookupPlan>(whole) == plan_of([user(1)])
 
   damaged = each(
-    saved(address, limits, entry.replace(`},"size":1`, "}"), is_quoted),
+    saved(address, limits, entry.replace(`},"size":1`, "}"), form),
     whole.replace("limits", "lost"),
   )
 
@@ -96,6 +99,9 @@ test "a saved plan that has lost a size or a destination's limits is refused" {
 test "quoted queues are refused unless they have one queue for each destination" {
   queue = `{"limits":` + limits + `,"entries":[` + entry + "]}"
   queues = each(
+    `[["users",` + queue + `],["users",` + queue + "]]",
+    `[["users",` + queue + `],["orders"]]`,
+    `[["users",` + queue + "]",
     `["users",` + queue + `,"users",` + queue + "]",
     `["users",` + queue + `,"orders"]`,
     `["users",` + queue,
@@ -170,7 +176,7 @@ test "an earlier version's plan is refused, and not misread, if a store has roun
 test "text ids stay in their batches when a plan's members are sorted" {
   words: List<Text> = ["tea", "jam", "bread"]
   plan = Plan(words, word => word, _ => "shop", _ => 1, _ => Limits { max_count: 2 })
-  text = each(json.encode(plan), unquoted(json.encode(plan)))
+  text = in_each_form(json.encode(plan))
   loaded = json.decode<Plan<Text, Text, Text>>(with_sorted_members(text))
   expect loaded == plan
   expect loaded.batches().map(batch => batch.requests()) == [["tea", "jam"], ["bread"]]
@@ -202,8 +208,7 @@ test "a plan that's read back equals the original, and does the same" (
   loaded = each(
     bytes.try_decode<PagePlan>(bytes.encode(plan)) else panic("it was refused"),
     json.decode<PagePlan>(json.encode(plan)),
-    json.decode<PagePlan>(with_sorted_members(json.encode(plan))),
-    json.decode<PagePlan>(with_sorted_members(unquoted(json.encode(plan)))),
+    json.decode<PagePlan>(with_sorted_members(in_each_form(json.encode(plan)))),
   )
 
   expect loaded == plan
