@@ -1,0 +1,68 @@
+#!/bin/sh
+# Changes the types in a program's saved plan. Stet's check has to name a change that would lose a
+# field, and the command in README.md has to accept only the others.
+set -eu
+
+package=$PWD
+project=$(mktemp -d)
+trap 'rm -rf "$project"' EXIT
+cd "$project"
+
+head -n 1 "$package/package.stet" > package.stet
+stet add "$package" local/batch_out
+sed -n '/^```sh$/,/^```$/p' "$package/README.md" | sed '/^```/d' > accept
+mkdir src
+
+# Fails unless the check names all of these fields, and `:same` isn't enough.
+expect_unsafe() {
+  if stet check src/main.stet > checked 2>&1; then
+    echo 'the check passes a change that loses a field' >&2
+    exit 1
+  fi
+
+  for field in "$@"; do
+    grep -q -F "\`$field\`" checked || { echo "the check doesn't name $field" >&2; exit 1; }
+  done
+
+  if sh -eu accept; then
+    echo 'the command in README.md accepts a change that loses a field' >&2
+    exit 1
+  fi
+}
+
+# Takes the name of the currency's field, and any other fields. The program saves a job for tea in
+# euros, or else prints the currencies in the job that it's given.
+write_program() {
+  cat > src/main.stet <<END
+import json { Json }
+import local/batch_out { Limits, Plan }
+
+data Ask is Json { item: Text, $1: Text = "USD"${2:-} }
+
+data Job { plan: Plan<Ask, Text, Text> }
+Job is Json { is_saved = true }
+
+fn main() {
+  if Env.args() is [saved] {
+    plan = json.decode_saved<Job>("{saved}").plan
+    Console.print("{plan.batches().map(call => call.requests().map(ask => (ask.item, ask.$1)))}")
+  } else {
+    tea = Ask { item: "tea", $1: "EUR" }
+    plan = Plan([tea], ask => ask.item, _ => "shop", _ => 1, _ => Limits {})
+    Console.print(json.encode(Job { plan }))
+  }
+}
+END
+}
+
+write_program currency
+sh -eu accept
+job=$(stet run src/main.stet)
+
+write_program money
+expect_unsafe Ask.currency
+
+write_program currency ', shop: Int = 0'
+sh -eu accept
+stet run src/main.stet -- "$job" > printed
+echo '[[("tea", "EUR")]]' | diff - printed
