@@ -66,3 +66,33 @@ write_program currency ', shop: Int = 0'
 sh -eu accept
 stet run src/main.stet -- "$job" > printed
 echo '[[("tea", "EUR")]]' | diff - printed
+
+# In this program, each of four types has one place, and they all have the given fields.
+write_each_place() {
+  cat > src/main.stet <<END
+import json { Json }
+import local/batch_out { Plan, Run }
+
+$(for name in Ask Shop Code Answer; do echo "data $name is Json { $1 }"; done)
+
+data Job { plan: Plan<Ask, Shop, Code>, run: Run<Int, Text, Int, Answer> }
+Job is Json { is_saved = true }
+
+fn main() {
+  for saved in Env.args() { Console.print(json.encode(json.decode_saved<Job>("{saved}"))) }
+}
+END
+}
+
+rm -r saved
+write_each_place 'name: Text, count: Int = 0'
+sh -eu accept
+
+# The field is renamed, dropped and given another type, and then one with no default is added.
+for fields in 'name: Text, number: Int = 0' 'name: Text' 'name: Text, count: Text = ""'; do
+  write_each_place "$fields"
+  expect_unsafe Ask.count Shop.count Code.count Answer.count
+done
+
+write_each_place 'name: Text, count: Int = 0, size: Int'
+expect_unsafe Ask.size Shop.size Code.size Answer.size
