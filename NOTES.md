@@ -29,6 +29,7 @@ None.
 23. The length of one request's id doesn't multiply the memory or saved size of its neighbors.
 24. Read as saved data, or strictly, a plan or run never opens with one of my fields silently dropped, unless my type lists that field as removed.
 25. A record with versions builds and is upgraded wherever it stands: in a request, an id, a destination or a value, even if it's nowhere else.
+26. Stet's check names a change to my types that would lose a field of a saved plan or run, and `:same` alone doesn't get it accepted.
 
 ## Other rules
 - A reply to a request that was too large is unexpected, and the request stays too large.

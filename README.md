@@ -159,9 +159,14 @@ That's a single `stet accept`, with every `TYPE:same` that the errors ask for. T
 
 The command warns about going back, because earlier versions refuse this one's JSON, and may refuse its runs' bytes.
 
-Stet can't follow the code that quotes a plan's JSON. So if you later change a type that's in a saved plan or run, or a `where` in a record that holds one, it asks for `:same` again, even in bytes. For JSON it doesn't say whether your change is safe, so check first that old data still reads. It does if a new field has a default.
-
 Earlier versions wrote a limit that was left out as the largest Int. If a store has already rounded that, the plan is refused. If it hasn't, open the plan and save it again before it goes through such a store. The same goes for an earlier version's plan or run that holds a tree, a Decimal or a whole number of 2^53 or more. What a store has already changed opens as it was changed, or is refused.
+
+## Changing your own types
+Once you've recorded a plan or a run in saved/, `stet check` compares the types of its requests, ids, destinations and values, as it does any saved type. It names a field that you've renamed or dropped, or added with no default, and says how to keep the old data. `:same` doesn't get such a change accepted.
+
+It also asks for `:same` after a harmless change, such as a new field with a default or a new version with its `upgrade`, because it can't follow the code that reads a plan. So first mend anything that it names, and then run the command above. If it asks `:same` of a type whose `where` or reader you've changed, that's yours to vouch for.
+
+The previous version's saved/ doesn't show what's in a plan's JSON. So upgrade and accept first, and change your types afterwards. If you've already renamed or dropped a field, data that has it is refused until you give its old name with `as`, or list it in `removed`.
 
 ## What's proved
 Of plans:

@@ -12,7 +12,7 @@ part by_position, failures, reassembly, running, saving, proofs/finishing, proof
 import bytes { Bytes }
 import json { Json }
 import ./packing
-import ./quoting { QuotedMap }
+import ./quoting { QuotedMap, QuotedTypes }
 
 pub type Count = packing.Count
 pub type Amount = packing.Amount

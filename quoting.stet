@@ -14,6 +14,11 @@ pub type QuotedList<T: Owned> = List<T> where true
 // call of `panic`.
 pub type QuotedMap<M: Owned> = distinct M
 
+// Stet's check of saved types can't see past the two lines below. So a record with quoted parts
+// also has a field of this type, which shows the check what they hold. It's always none, and JSON
+// leaves it out. The List lets a caller's type contain a plan or a run of itself.
+pub type QuotedTypes<T: Owned> = List<T>?
+
 pub QuotedList<T: Json> is Json {
   fn features() -> Features { checked_features<List<T>> }
 

@@ -10,7 +10,8 @@ pub type Run<Request: Owned + Copy, Destination: Owned + Copy + Key, Id: Owned +
   pub readonly replies: QuotedList<Reply<Destination, Id, Value>>,
   // For the requests that have been sent, and have no reply.
   progress: Standings<Destination, Id>,
-}
+  quoted_types: QuotedTypes<Reply<Destination, Id, Value>> = none,
+} where quoted_types is none
 
 Run is Equal
 

@@ -6,7 +6,8 @@ part of batch_out
 pub type SavedPlan<Request: Owned, Destination: Owned + Key, Id: Owned + Key> {
   addresses: QuotedList<Address<Destination, Id>>,
   queues: QuotedMap<Map<Destination, Queue<Request, Id>>>,
-}
+  quoted_types: QuotedTypes<(Address<Destination, Id>, Queue<Request, Id>)> = none,
+} where quoted_types is none
 
 // Without a stand-in, a reader would test Plan's claims as they're written, in quadratic time.
 pub Plan<Request, Destination, Id> is StandIn {

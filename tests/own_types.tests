@@ -51,6 +51,15 @@ test "a run that's too deep to read back isn't written" {
   expect 100 <= deepest < 299
 }
 
+data Task is Json { subtasks: Run<Int, Text, Int, Task>? }
+
+test "a value can hold a run of such values" {
+  plan = plan_of(1)
+  reply = Reply<Text, Int, Task> { destination: "shop", id: 1, value: Task { subtasks: none } }
+  task = Task { subtasks: Run<Int, Text, Int, Task>(plan, 1).next([reply], []) }
+  expect json.decode<Task>(json.encode_deep(task)) == task
+}
+
 data InDollars { price: u32 }
 pub InDollars is Json
 

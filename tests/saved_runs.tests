@@ -127,6 +127,8 @@ test "a saved run that has lost a part, or whose plan is damaged, is refused" {
   (whole, broken) = each(
     (`"attempts":`, `"lost":`),
     (`"attempts":2`, `"attempts":0`),
+    (`"attempts":`, `"quoted_types":[],"attempts":`),
+    (`"addresses":`, `"quoted_types":[],"addresses":`),
     (`"replies":`, `"lost":`),
     (`"progress":`, `"lost":`),
     ("attempts_used", "lost"),

@@ -4,20 +4,23 @@ after 0003-ce8ae0495695
 program src/main.stet
 
 type ./src/main.Job in bytes by std/format.Coded<std/bytes.Format<std/bytes.Anywhere>>
-  sum -	456a9c2cd4edfde76a833b76751ff728 read
-  step 7 ecc1838e	-	506673d71de03b4e	breaks		loses	`Plan` may be written or read by other code
-  step 8 ecc1838e	-	61a2cefce6223867	adds		refuses	`Job` may hold values that were refused before
-  step 9 ecc1838e	-	df560aeb6ca6c414	adds		refuses	`Plan` may hold values that were refused before
-  step 10 ecc1838e	-	114013d36136a5c1	adds		refuses	`SavedPlan` may hold values that were refused before
-  step 11 ecc1838e	-	ba7041ff9d7e8796	adds		refuses	`QuotedMap` may hold values that were refused before
-  step 12 ecc1838e	-	96a70ef8ce0debcb	adds		refuses	`QuotedList` may hold values that were refused before
-  step 13 ecc1838e	-	d91a529d0dad9cf4	adds			its author vouched for it
+  sum -	6d55db472d5eeeefb1c7203085eab491 read
+  step 7 5f562d65	-	3f645221c73c3fd2	adds		refuses	`SavedPlan.quoted_types` is new
+  step 8 5f562d65	-	ddfc77cc9b69cac9	breaks		loses	`Plan` may be written or read by other code
+  step 9 5f562d65	-	34117367ce8129c3	adds			its author vouched for it
+
+copy from_deps/local_batch_out/batch_out.stet	import
+  import bytes { Bytes }
+  import json { Json }
+  import ./packing
+  import ./quoting { QuotedMap, QuotedTypes }
 
 copy from_deps/local_batch_out/batch_out.stet	SavedPlan
   pub type SavedPlan<Request: Owned, Destination: Owned + Key, Id: Owned + Key> {
     addresses: QuotedList<Address<Destination, Id>>,
     queues: QuotedMap<Map<Destination, Queue<Request, Id>>>,
-  }
+    quoted_types: QuotedTypes<(Address<Destination, Id>, Queue<Request, Id>)> = none,
+  } where quoted_types is none
 
 copy from_deps/local_batch_out/batch_out.stet	Plan is StandIn
   pub Plan<Request, Destination, Id> is StandIn {
@@ -47,6 +50,9 @@ copy from_deps/local_batch_out/batch_out.stet	Plan is StandIn
 
 copy from_deps/local_batch_out/quoting.stet	QuotedMap
   pub type QuotedMap<M: Owned> = distinct M
+
+copy from_deps/local_batch_out/quoting.stet	QuotedTypes
+  pub type QuotedTypes<T: Owned> = List<T>?
 
 copy from_deps/local_batch_out/quoting.stet	QuotedList is Json
   pub QuotedList<T: Json> is Json {
