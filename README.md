@@ -157,7 +157,7 @@ stet accept src/main.stet $(stet check src/main.stet 2>&1 | grep -o '[^ ]*:same'
 
 That's a single `stet accept`, with every `TYPE:same` that the errors ask for. Those depend on what you save, and stet refuses any that isn't needed. They're this package's types, such as `Plan` and `QuotedMap`, and your own records that hold a plan or a run. So upgrade when you have no changes of your own waiting to be accepted, or it would vouch for those too. If your main file has another name, use that in both places. Don't run the commands with `:lost` that the errors also offer, since no data has to be given up.
 
-The command warns about going back, because earlier versions refuse this one's JSON, and may refuse its runs' bytes.
+The command warns about going back, because earlier versions refuse this one's JSON, and its bytes.
 
 Earlier versions wrote a limit that was left out as the largest Int. If a store has already rounded that, the plan is refused. If it hasn't, open the plan and save it again before it goes through such a store. The same goes for an earlier version's plan or run that holds a tree, a Decimal or a whole number of 2^53 or more. What a store has already changed opens as it was changed, or is refused.
 
@@ -184,6 +184,7 @@ Of plans:
 - Equal plans give the same batches in the same order, and equal reports for the same replies.
 - A plan whose requests, destinations and ids are text reads back equal from its bytes.
 - Saving as bytes has two steps, and each reads back equal: from a plan to its saved form, a `SavedPlan`, and from that to bytes. The first does so even if the plan's Maps come back in another order.
+- Each of a `SavedPlan`'s two parts reads back equal from its JSON. That is, given the text that `json.encode` writes for the part, the code that reads the part's string gives it back.
 - A saved plan that lists a position without its request, or a request without a position, is always refused.
 
 Of runs:
@@ -204,13 +205,16 @@ It's also proved that none of the package's own code panics.
 - **Types.** The code is generic, but the rules are proved for the sample types and functions in proved.stet, the demo and test/scale.stet, and not for yours. Some are proved only for text destinations and values, whole-number ids, and requests that are records of text and whole numbers. Shuffling is also proved for values that are floats, that hold records, lists and Maps, or whose own `==` leaves out a field.
 - **An `==` that means "near enough"** breaks the rules for conflicts and shuffling.
 - **Your four functions** are taken to give the same answer each time. They can still panic, and so can your own `==`, or comparing a recursive value that's too deep for the stack.
-- **Saving.** The two steps are proved together only for a plan of texts that's saved as bytes. It isn't proved that a run reads back, that a `SavedPlan` reads back from JSON, or that a store leaves your own requests and values as they were.
+- **Saving.** The two steps are proved together only for a plan of texts that's saved as bytes. It isn't proved that a run reads back, or that a store leaves your own requests and values as they were.
+- **Quoting.** One step of saving a plan as JSON is beyond the prover, whose laws leave out a line that's written by hand: putting each part's text in a string of the plan's object, and taking it out again. That includes that the text is the one that `json.encode` would write.
 - **Maps.** That equal plans act alike assumes that no code can see how a Map is hashed.
 
 `stet add` proves again that the package doesn't panic, which takes a few seconds, whether you add it directly or add a library that uses it.
 
 ## What's only tested
-- That a plan reads back from JSON, and that bytes join the two steps of saving where they're proved apart.
+- The step of quoting, and so that a whole plan reads back from JSON, and that bytes join the two steps of saving where they're proved apart.
+- That no field is dropped. tests/lost_fields.tests adds a member to each object of drawn runs, in this version's form and the earlier ones.
+- That stet's check names an unsafe change, and that a record with versions builds and is upgraded. test/changed_types.sh and test/versions.sh try a request, an id, a destination and a value.
 - That earlier versions' plans and runs still open, even once a store has sorted them. test/upgrade.sh and test/upgrade_runs.sh take programs that saved them through the command above, and open their old bytes. The first also checks that the command is needed only once.
 - That a store which sorts and rounds changes nothing. tests/exact_values.tests draws runs whose requests, ids, destinations and values hold decimals, trees, floats and any whole numbers. tests/rounding.tests draws plans with any limits left out.
 - That a long id doesn't add to its neighbors' saved size. A run's memory is only measured by hand.

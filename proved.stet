@@ -211,9 +211,11 @@ pub proof fn plans_read_back_from_bytes(plan: Plan<Text, Text, Text>) {
 }
 
 // A format writes a plan as its stand-in. The prover can't follow JSON through this one, or bytes
-// if a request is a record. So for those, these two laws are the halves of a round trip. JSON's is
-// only tested, since the prover knows nothing of the lines in quoting.stet.
+// if a request is a record. So for those, these two laws are the halves of a round trip. In JSON,
+// putting each part's text in a string and taking it out again is only tested, since the prover's
+// laws leave out a line that's written by hand.
 pub proof fn stand_ins_read_back(saved: Saved) {
+  claim saved.parts_read_back()
   tested claim json.try_decode<Saved>(json.encode(saved)) == saved
   claim bytes.try_decode<Saved>(bytes.encode(saved)) == saved
 }

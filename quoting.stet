@@ -66,10 +66,10 @@ fn get_quoted<T: Owned, I: Reader of json.In>(edit input: I, value_in: fn(Str) -
   input.read_or_unfit(value_in(text), "is damaged, or was saved with other types")
 }
 
-fn list_in<T: Json + Owned>(text: Str) -> List<T>? { (try decoded<WholeList<T>>(text)).value }
+pub fn list_in<T: Json + Owned>(text: Str) -> List<T>? { (try decoded<WholeList<T>>(text)).value }
 
 // No text has both forms, unless it's empty, since the maps' values are never written as lists.
-fn map_in<M: Json + Owned + WasInTurn>(text: Str) -> M? {
+pub fn map_in<M: Json + Owned + WasInTurn>(text: Str) -> M? {
   if decoded<Whole<M>>(text) is some(whole) { whole.value } else { M.read_in_turn(text) }
 }
 
@@ -97,13 +97,13 @@ const has_versions<T: Json>: Bool = format.layout<T, json.Format>.types.any(
   declared => declared.laid is :record(record) and record.version > 1
 )
 
-type WholeList<T: Owned> = distinct List<T>
+pub type WholeList<T: Owned> = distinct List<T>
 
-WholeList<T: Json> is Json { is_saved = has_versions<List<T>> }
+pub WholeList<T: Json> is Json { is_saved = has_versions<List<T>> }
 
-type Whole<M: Owned> = distinct M
+pub type Whole<M: Owned> = distinct M
 
-Whole<M: Json> is Json { is_saved = has_versions<M> }
+pub Whole<M: Json> is Json { is_saved = has_versions<M> }
 
 // An earlier version wrote a Map's string as one list, of its keys and values in turn.
 trait WasInTurn { read_in_turn(text: Str) -> Self? uses nothing }

@@ -106,3 +106,13 @@ spec fn SavedPlan.is_sound(self) -> Bool {
       every id, _ in queue.entries { @addresses.has(Address { destination, id }) }
     }
 }
+
+// Whether each part's JSON gives that part back, when it's read as the text of the part's string.
+pub spec fn SavedPlan.parts_read_back<Request: Json + Equal, Destination: Json, Id: Json>(
+  self,
+) -> Bool {
+  addresses = json.encode(quoting.WholeList<Address<Destination, Id>>(@addresses))
+  queues = json.encode(quoting.Whole(@queues.value))
+  quoting.list_in<Address<Destination, Id>>(addresses) == @addresses
+    and quoting.map_in<Map<Destination, Queue<Request, Id>>>(queues) == @queues.value
+}
