@@ -159,6 +159,8 @@ That's a single `stet accept`, with every `TYPE:same` that the errors ask for. T
 
 The command warns about going back, because earlier versions refuse this one's JSON, and its bytes.
 
+The first versions wrote plain JSON, with no strings, and that's read as any of Stet's JSON is. So its records are upgraded only if your outermost type is marked `is_saved`. Otherwise they're taken to be of the current version, so open such data and save it again before you raise a version.
+
 Earlier versions wrote a limit that was left out as the largest Int. If a store has already rounded that, the plan is refused. If it hasn't, open the plan and save it again before it goes through such a store. The same goes for an earlier version's plan or run that holds a tree, a Decimal or a whole number of 2^53 or more. What a store has already changed opens as it was changed, or is refused.
 
 ## Changing your own types
