@@ -4,7 +4,7 @@ after 0003-ce8ae0495695
 program src/main.stet
 
 type ./src/main.Job in bytes by std/format.Coded<std/bytes.Format<std/bytes.Anywhere>>
-  sum -	6d55db472d5eeeefb1c7203085eab491 read
+  sum -	8b406bc6b4aeb94d4fcd0a94d6566e3a read
   step 7 5f562d65	-	3f645221c73c3fd2	adds		refuses	`SavedPlan.quoted_types` is new
   step 8 5f562d65	-	ddfc77cc9b69cac9	breaks		loses	`Plan` may be written or read by other code
   step 9 5f562d65	-	34117367ce8129c3	adds			its author vouched for it
@@ -96,10 +96,10 @@ copy from_deps/local_batch_out/quoting.stet	get_quoted
   }
 
 copy from_deps/local_batch_out/quoting.stet	list_in
-  fn list_in<T: Json + Owned>(text: Str) -> List<T>? { (try decoded<WholeList<T>>(text)).value }
+  pub fn list_in<T: Json + Owned>(text: Str) -> List<T>? { (try decoded<WholeList<T>>(text)).value }
 
 copy from_deps/local_batch_out/quoting.stet	map_in
-  fn map_in<M: Json + Owned + WasInTurn>(text: Str) -> M? {
+  pub fn map_in<M: Json + Owned + WasInTurn>(text: Str) -> M? {
     if decoded<Whole<M>>(text) is some(whole) { whole.value } else { M.read_in_turn(text) }
   }
 
@@ -110,11 +110,17 @@ copy from_deps/local_batch_out/quoting.stet	decoded
     }
   }
 
+copy from_deps/local_batch_out/quoting.stet	WholeList
+  pub type WholeList<T: Owned> = distinct List<T>
+
+copy from_deps/local_batch_out/quoting.stet	WholeList is Json
+  pub WholeList<T: Json> is Json { is_saved = has_versions<List<T>> }
+
 copy from_deps/local_batch_out/quoting.stet	Whole
-  type Whole<M: Owned> = distinct M
+  pub type Whole<M: Owned> = distinct M
 
 copy from_deps/local_batch_out/quoting.stet	Whole is Json
-  Whole<M: Json> is Json { is_saved = has_versions<M> }
+  pub Whole<M: Json> is Json { is_saved = has_versions<M> }
 
 copy from_deps/local_batch_out/quoting.stet	WasInTurn
   trait WasInTurn { read_in_turn(text: Str) -> Self? uses nothing }
