@@ -56,6 +56,14 @@ test "a limit whose name is misspelled isn't taken for one that was left out" {
   expect_refusal<Plan<Int, Text, Int>>(saved.replace("max_count", "max_cuont"))
 }
 
+test "a limit that has been deleted counts as left out" {
+  plan = Plan([1, 2, 3], n => n, _ => "shop", _ => 1, _ => Limits { max_count: 2 })
+  saved = json.encode(plan).replace(`\"max_count\":2`, "")
+  loaded = json.decode_strict<Plan<Int, Text, Int>>(saved)
+  expect loaded != plan
+  expect loaded.batches().map(call => call.requests()) == [[1, 2, 3]]
+}
+
 data RawAsk is Json { raw: json.RawJson, currency: Text = "USD" }
 data BareRawAsk is Json { raw: json.RawJson }
 

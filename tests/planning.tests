@@ -102,3 +102,30 @@ test "any of the four functions can fail, even after other requests have been pl
     limits: n => Limits { max_size: unless_refused("limits", refused, n) },
   ) fails Refused(failure) and failure.step == refused
 }
+
+test "a size limit of zero still has room for requests of size zero" {
+  limits = Limits { max_count: 2, max_size: 0 }
+  plan = Plan([1, 2, 3, 4], n => n, _ => "shop", n => if n == 2 { 1 } else { 0 }, _ => limits)
+  expect plan.batches().map(batch => batch.requests()) == [[1, 3], [4]]
+  expect plan.too_large() == [Address { destination: "shop", id: 2 }]
+}
+
+test "with no limits, a batch ends where its size would pass the largest Int" {
+  sizes: List<Amount> = [Int.max_value(), 0, 1]
+  plan = Plan([1, 2, 3], n => n, _ => "shop", n => sizes[n - 1], _ => Limits {})
+  expect plan.batches().map(batch => batch.requests()) == [[1, 2], [3]]
+  expect plan.too_large().is_empty()
+}
+
+test "requests that are too large are listed in the order that they first appear" {
+  plan = Plan(
+    [1, 2, 3, 2],
+    identity: n => n,
+    destination: n => if n == 2 { "market" } else { "shop" },
+    size: n => n,
+    limits: _ => Limits { max_size: 1 },
+  )
+
+  expect plan.batches().map(batch => (batch.destination, batch.requests())) == [("shop", [1])]
+  expect plan.too_large().map(at => (at.destination, at.id)) == [("market", 2), ("shop", 3)]
+}

@@ -1,4 +1,4 @@
-import batch_out { FailedCall, Limits, Run }
+import batch_out { FailedCall, Limits, Plan, RoundError, Run }
 import ./helpers { Lookup, Service, plan_of }
 import ./shop { answers, calls, run_of, says, unavailable }
 
@@ -89,4 +89,25 @@ test "a round that's wrong in both ways has the same error in any order" {
   var failed = List.filled(2, unavailable([1, 2], "timeout"))
   failed.insert(each(0..3), unavailable([9], "timeout"))
   expect two_pairs().next([], failed) fails :unknown_call
+}
+
+test "a refused round's error says what was wrong" {
+  run = run_of([1, 2, 3], attempts: 2, limits: Limits { max_count: 2 })
+  failed = unavailable([1, 2], "timeout")
+  expect run.next([], [failed, failed]) fails RoundError(error)
+    and "{error}" == "two failures were reported for one call"
+  expect run.next([], [FailedCall { ..failed, destination: "market" }]) fails RoundError(error)
+    and "{error}" == "a failure was reported for something that isn't one of this round's calls"
+}
+
+test "a run keeps its plan's order of destinations, and a retry has an order of its own" {
+  plan =
+    Plan([1, 2, 3], n => n, n => if n == 2 { "market" } else { "shop" }, _ => 1, _ => Limits {})
+  retry = plan.reassemble(answers([1])).retry
+  expect retry.batches().map(batch => (batch.destination, batch.requests()))
+    == [("market", [2]), ("shop", [3])]
+
+  run = shop.NumberRun(plan, attempts: 2).next(answers([1]), [])
+  expect run.calls().map(call => (call.destination, call.requests()))
+    == [("shop", [3]), ("market", [2])]
 }

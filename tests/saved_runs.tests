@@ -151,3 +151,21 @@ test "with any bit of its bytes flipped, a run is refused or goes on without a p
     if run.plan == original.plan { expect_to_finish_within_its_plan(run) }
   }
 }
+
+fn run_with_one_reply() -> NumberRun {
+  run_of([1, 2, 3], attempts: 2, limits: Limits { max_count: 2 }).next(answers([1]), [])
+}
+
+data Heard is Json { replies: List<Reply<Text, Int, Int>> }
+
+test "a run's replies are written as a string, unless they're put in a List" {
+  replies = run_with_one_reply().replies
+  expect json.encode(replies) == `"[{\"destination\":\"shop\",\"id\":1,\"value\":10}]"`
+  expect json.encode(Heard { replies }) == `{"replies":[{"destination":"shop","id":1,"value":10}]}`
+}
+
+test "a damaged part of a run is named in the error" {
+  damaged = json.encode(run_with_one_reply()).replace(":10}", ":true}")
+  expect json.decode_saved<NumberRun>(damaged) fails json.Error(error)
+    and "{error}" == `"replies": is damaged, or was saved with other types`
+}
