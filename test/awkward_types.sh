@@ -1,15 +1,9 @@
 #!/bin/sh
 # Because of `must not panic`, a user's release checks the package's guards for their own types and
 # functions. Types for which some of its claims are false mustn't stop that release.
-set -eu
+. test/helpers/setup.sh
 
-package=$PWD
-project=$(mktemp -d)
-trap 'rm -rf "$project"' EXIT
-cd "$project"
-
-head -n 1 "$package/package.stet" > package.stet
-stet add "$package" local/batch_out
+enter_project_with_package
 
 mkdir src
 cat > src/main.stet <<'END'
@@ -61,4 +55,4 @@ END
 
 stet release
 out/main > printed
-printf '%s\n' 7 7 no 7 8 | diff - printed
+expect_lines printed 7 7 no 7 8

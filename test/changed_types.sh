@@ -1,33 +1,22 @@
 #!/bin/sh
 # Changes the types in a program's saved plan. Stet's check has to name a change that would lose a
 # field, and the command in README.md has to accept only the others.
-set -eu
+. test/helpers/setup.sh
 
-package=$PWD
-project=$(mktemp -d)
-trap 'rm -rf "$project"' EXIT
-cd "$project"
-
-head -n 1 "$package/package.stet" > package.stet
-stet add "$package" local/batch_out
-sed -n '/^```sh$/,/^```$/p' "$package/README.md" | sed '/^```/d' > accept
+enter_project_with_package
 mkdir src
 
 # Fails unless the check names all of these fields, and `:same` isn't enough.
 expect_unsafe() {
   if stet check src/main.stet > checked 2>&1; then
-    echo 'the check passes a change that loses a field' >&2
-    exit 1
+    fail 'the check passes a change that loses a field'
   fi
 
   for field in "$@"; do
-    grep -q -F "\`$field\`" checked || { echo "the check doesn't name $field" >&2; exit 1; }
+    grep -q -F "\`$field\`" checked || fail "the check doesn't name $field"
   done
 
-  if sh -eu accept; then
-    echo 'the command in README.md accepts a change that loses a field' >&2
-    exit 1
-  fi
+  if accept_as_in_readme; then fail "README.md's command accepts a change that loses a field"; fi
 }
 
 # Takes the name of the currency's field, and any other fields. The program saves a job for tea in
@@ -56,16 +45,16 @@ END
 }
 
 write_program currency
-sh -eu accept
+accept_as_in_readme
 job=$(stet run src/main.stet)
 
 write_program money
 expect_unsafe Ask.currency
 
 write_program currency ', shop: Int = 0'
-sh -eu accept
+accept_as_in_readme
 stet run src/main.stet -- "$job" > printed
-echo '[[("tea", "EUR")]]' | diff - printed
+expect_lines printed '[[("tea", "EUR")]]'
 
 # In this program, each of four types has one place, and they all have the given fields.
 write_each_place() {
@@ -86,7 +75,7 @@ END
 
 rm -r saved
 write_each_place 'name: Text, count: Int = 0'
-sh -eu accept
+accept_as_in_readme
 
 # The field is renamed, dropped and given another type, and then one with no default is added.
 for fields in 'name: Text, number: Int = 0' 'name: Text' 'name: Text, count: Text = ""'; do

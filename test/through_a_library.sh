@@ -1,16 +1,9 @@
 #!/bin/sh
 # Adds a library that uses the package to an empty project. Stet checks `must not panic` there too,
 # but without the help of the package's claims.
-set -eu
+. test/helpers/setup.sh
 
-package=$PWD
-folder=$(mktemp -d)
-trap 'rm -rf "$folder"' EXIT
-mkdir "$folder/prices" "$folder/project"
-
-cd "$folder/prices"
-head -n 1 "$package/package.stet" > package.stet
-stet add "$package" local/batch_out
+enter_project_with_package prices
 
 cat > prices.stet <<'END'
 pub module
@@ -53,13 +46,8 @@ pub fn look_up(items: [Int]) -> List<Int> fails WrongLength | RoundError | json.
 }
 END
 
-cd "$folder/project"
-head -n 1 "$package/package.stet" > package.stet
-stet add ../prices local/prices > added 2>&1 || { cat added; exit 1; }
-if grep -i -E 'guard|panic|not proved' added; then
-  echo 'stet add warns users of a library about the package' >&2
-  exit 1
-fi
+enter_new_project project
+add_without_warnings ../prices local/prices
 
 mkdir src
 cat > src/main.stet <<'END'
@@ -72,4 +60,4 @@ fn main() {
 END
 
 stet run src/main.stet > printed
-printf '%s\n' '[[1, 2], [3]]' '[10, 20, 0, 40]' | diff - printed
+expect_lines printed '[[1, 2], [3]]' '[10, 20, 0, 40]'

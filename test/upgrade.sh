@@ -4,15 +4,9 @@
 # out of JSON, 0003 when a plan's parts were first quoted, and 0004 when it ran the command in
 # README.md for this version. From any of those points, its old plan has to open and make the same
 # calls.
-set -eu
+. test/helpers/setup.sh
 
-package=$PWD
-project=$(mktemp -d)
-trap 'rm -rf "$project"' EXIT
-cd "$project"
-
-head -n 1 "$package/package.stet" > package.stet
-stet add "$package" local/batch_out
+enter_project_with_package
 
 mkdir src
 cat > src/main.stet <<'END'
@@ -50,7 +44,7 @@ END
 check_calls() {
   calls='[("users", [2, 1]), ("users", [3]), ("orders", [10, 11]), ("orders", [13])]'
   stet run src/main.stet > printed
-  printf '%s\n' "$calls" "$calls" | diff - printed
+  expect_lines printed "$calls" "$calls"
 }
 
 # A program that has run the command needs no other. If a plan is now read as a different value,
@@ -59,14 +53,10 @@ cp -R "$package/test/upgrade/saved" saved
 check_calls
 
 # One that's on an earlier version runs it, and gives up no data.
-sed -n '/^```sh$/,/^```$/p' "$package/README.md" | sed '/^```/d' > upgrade
-if grep ':lost' upgrade; then
-  echo 'README.md has users give up their old data' >&2
-  exit 1
-fi
+if readme_command | grep ':lost'; then fail 'README.md has users give up their old data'; fi
 
 for later in 4 34 234; do
   rm saved/000["$later"]-*.saved
-  sh -eu upgrade
+  accept_as_in_readme
   check_calls
 done

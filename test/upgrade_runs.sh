@@ -3,15 +3,9 @@
 # recorded for that program: 0001 with the last version that knew a half by its first id, and 0002
 # with the first that quoted a run's parts. From either point, after just the command in README.md,
 # its old runs have to open and go on to the same calls and outcomes.
-set -eu
+. test/helpers/setup.sh
 
-package=$PWD
-project=$(mktemp -d)
-trap 'rm -rf "$project"' EXIT
-cd "$project"
-
-head -n 1 "$package/package.stet" > package.stet
-stet add "$package" local/batch_out
+enter_project_with_package
 
 mkdir src
 cat > src/main.stet <<'END'
@@ -67,15 +61,13 @@ fn main() {
 }
 END
 
-sed -n '/^```sh$/,/^```$/p' "$package/README.md" | sed '/^```/d' > upgrade
-
 for last in 1 2; do
   rm -rf saved
   cp -R "$package/test/upgrade/saved_runs" saved
   if [ "$last" = 1 ]; then rm saved/0002-*.saved; fi
-  sh -eu upgrade
+  accept_as_in_readme
 
   stet run src/main.stet > printed
-  printf '%s\n' '[[2, 3], [4, 5]]' '10, given up, given up, 40, given up' \
-    '[[1], [2]]' '[[2]]' '10, given up, 30' | diff - printed
+  expect_lines printed '[[2, 3], [4, 5]]' '10, given up, given up, 40, given up' \
+    '[[1], [2]]' '[[2]]' '10, given up, 30'
 done

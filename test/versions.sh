@@ -1,16 +1,9 @@
 #!/bin/sh
 # Builds programs whose saved plans and runs hold records that have versions. Stet refuses a program
 # unless it can see that each `upgrade` is used, and only a whole program shows that.
-set -eu
+. test/helpers/setup.sh
 
-package=$PWD
-project=$(mktemp -d)
-trap 'rm -rf "$project"' EXIT
-cd "$project"
-
-head -n 1 "$package/package.stet" > package.stet
-stet add "$package" local/batch_out
-sed -n '/^```sh$/,/^```$/p' "$package/README.md" | sed '/^```/d' > accept
+enter_project_with_package
 mkdir src
 
 # Each of these declares a type of the given name.
@@ -55,7 +48,7 @@ END
 }
 
 write_program in_dollars 3
-sh -eu accept
+accept_as_in_readme
 stet run src/main.stet > printed
 from_version_1=$(head -n 1 printed)
 
@@ -63,10 +56,10 @@ unquoted='{"plan":{"addresses":[{"destination":"shop","id":1}],"queues":{"shop":
 unquoted=$unquoted'"entries":[[1,{"request":{"price":3},"size":1}]]}}}}'
 
 write_program in_cents 300
-sh -eu accept
+accept_as_in_readme
 stet run src/main.stet -- "$from_version_1" "$unquoted" > printed
 sed 1d printed > calls
-printf '%s\n' '[[300]]' '[[300]]' '[[300]]' | diff - calls
+expect_lines calls '[[300]]' '[[300]]' '[[300]]'
 
 # In this program, each of four types has one place, so none can make up for another. Each run is
 # written with the old type in that place, and read with the new one.
