@@ -3,6 +3,7 @@
 set -eu
 
 package=$PWD
+programs=$package/test/programs
 scratch=$(mktemp -d)
 trap 'rm -rf "$scratch"' EXIT
 
@@ -28,6 +29,12 @@ add_without_warnings() {
 enter_project_with_package() {
   enter_new_project "${1:-project}"
   add_without_warnings "$package" local/batch_out
+}
+
+# Makes one of test/programs the project's src/main.stet.
+use_program() {
+  mkdir -p src
+  cp "$programs/$1.stet" src/main.stet
 }
 
 # Runs the `stet accept` command that README.md gives, which is its only block of shell.
