@@ -37,6 +37,12 @@ use_program() {
   cp "$programs/$1.stet" src/main.stet
 }
 
+# Does the same, but first replaces the second argument with the third throughout the program.
+use_edited_program() {
+  sed "s/$2/$3/g" "$programs/$1.stet" > src/main.stet
+  if cmp -s "$programs/$1.stet" src/main.stet; then fail "the edit left $1.stet as it was"; fi
+}
+
 # Runs the `stet accept` command that README.md gives, which is its only block of shell.
 accept_as_in_readme() {
   sh -euc "$(readme_command)"
