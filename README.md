@@ -217,7 +217,7 @@ It's also proved that none of the package's own code panics.
 - The step of quoting, and so that a whole plan reads back from JSON, and that bytes join the two steps of saving where they're proved apart.
 - That no field is dropped. tests/lost_fields.tests adds a member to each object of drawn runs, in this version's form and the earlier ones.
 - That stet's check names an unsafe change, and that a record with versions builds and is upgraded. test/changed_types.sh and test/versions.sh try a request, an id, a destination and a value.
-- That earlier versions' plans and runs still open, even once a store has sorted them. test/upgrade.sh and test/upgrade_runs.sh take programs that saved them through the command above, and open their old bytes. The first also checks that the command is needed only once.
+- That earlier versions' plans and runs still open, even once a store has sorted them. test/upgrade.sh takes programs that saved them through the command above, and opens their old bytes. It also checks that the command is needed only once.
 - That a store which sorts and rounds changes nothing. tests/exact_values.tests draws runs whose requests, ids, destinations and values hold decimals, trees, floats and any whole numbers. tests/rounding.tests draws plans with any limits left out.
 - That a long id doesn't add to its neighbors' saved size. A run's memory is only measured by hand.
 - Of a run: that its first calls are the plan's batches, which requests go in which half, that each half is one call and is never joined, how the rest are packed, the order of the calls, and that the order of failures doesn't matter.
