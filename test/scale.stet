@@ -14,7 +14,7 @@ type NumberRun = Run<Int, Int, Int, Int>
 data WrongAnswer { shape: Text }
 
 // Request n has the id n % ids, and goes to that id's destination. Only even ids get a reply.
-fn run(shape: Str, ids: Count, destinations: Count, max_count: Count) {
+fn time_plan(shape: Str, ids: Count, destinations: Count, max_count: Count) {
   started = Clock.monotonic()
   requests = List.filled_by(length, n => n)
   plan: NumberPlan = Plan(
@@ -43,7 +43,7 @@ fn run(shape: Str, ids: Count, destinations: Count, max_count: Count) {
   Console.print("{shape}: {Clock.monotonic() - started}")
 }
 
-fn run_conflict() {
+fn time_conflict() {
   started = Clock.monotonic()
   plan: NumberPlan = Plan(List.filled(length, 0), n => n, _ => 0, _ => 1, _ => Limits {})
   report = plan.reassemble(List.filled_by(length, value => Reply { destination: 0, id: 0, value }))
@@ -56,24 +56,24 @@ fn run_conflict() {
 }
 
 // The plain JSON that earlier versions wrote.
-data EarlierPlan is Json { addresses: List<Address<Text, Text>>, queues: Map<Text, EarlierQueue> }
-data EarlierQueue { limits: Limits, entries: Map<Text, EarlierEntry> = Map() }
-data EarlierEntry { request: Int, size: Int }
+data PlainPlan is Json { addresses: List<Address<Text, Text>>, queues: Map<Text, PlainQueue> }
+data PlainQueue { limits: Limits, entries: Map<Text, PlainEntry> = Map() }
+data PlainEntry { request: Int, size: Int }
 
-fn earlier_json(plan: TextPlan, limits: Limits) -> Text {
-  var queues = Map<Text, EarlierQueue>()
+fn plain_json(plan: TextPlan, limits: Limits) -> Text {
+  var queues = Map<Text, PlainQueue>()
   for batch in plan.batches() {
-    edit queue = queues.get_or_insert(batch.destination, EarlierQueue { limits })
+    edit queue = queues.get_or_insert(batch.destination, PlainQueue { limits })
     for item in batch.items {
-      queue.entries[item.id] = EarlierEntry { request: item.request, size: item.size }
+      queue.entries[item.id] = PlainEntry { request: item.request, size: item.size }
     }
   }
 
-  json.encode(EarlierPlan { addresses: plan.addresses, queues })
+  json.encode(PlainPlan { addresses: plan.addresses, queues })
 }
 
 // Text destinations and ids are the names of its members, so sorting moves nearly all of them.
-fn run_sorted(shape: Str, destinations: Count) {
+fn time_sorted(shape: Str, destinations: Count) {
   started = Clock.monotonic()
   plan: TextPlan = Plan(
     List.filled_by(length, n => length - n),
@@ -83,7 +83,7 @@ fn run_sorted(shape: Str, destinations: Count) {
     limits: _ => Limits { max_count: 100 },
   )
 
-  for saved in [json.encode(plan), earlier_json(plan, Limits { max_count: 100 })] {
+  for saved in [json.encode(plan), plain_json(plan, Limits { max_count: 100 })] {
     loaded = json.decode<TextPlan>(json.sort_keys(saved) else fail WrongAnswer { shape })
     if loaded != plan or loaded.batches() != plan.batches() { fail WrongAnswer { shape } }
   }
@@ -92,32 +92,32 @@ fn run_sorted(shape: Str, destinations: Count) {
 }
 
 // Every call is unavailable once, and is then rejected. An even id is answered once it's alone.
-fn run_failing(shape: Str, destinations: Count, max_count: Count) {
+fn time_failing_run(shape: Str, destinations: Count, max_count: Count) {
   started = Clock.monotonic()
   requests = List.filled_by(length, n => n)
   plan: NumberPlan =
     Plan(requests, n => n, n => n % destinations, _ => 1, _ => Limits { max_count })
 
-  var latest = NumberRun(plan, attempts: 2), rounds = 1
-  latest = latest.next([], latest.calls().map(call => FailedCall(call, :unavailable("busy"))))
-  latest = json.decode<NumberRun>(json.encode(latest))
-  while not latest.is_finished() {
-    calls = latest.calls()
+  var run = NumberRun(plan, attempts: 2), rounds = 1
+  run = run.next([], run.calls().map(call => FailedCall(call, :unavailable("busy"))))
+  run = json.decode<NumberRun>(json.encode(run))
+  while not run.is_finished() {
+    calls = run.calls()
     replies = calls
       .filter(call => call.items.size == 1 and call.items[0].id % 2 == 0)
       .map(call => Reply { destination: call.destination, id: call.items[0].id, value: 1 })
-    latest = latest.next(replies, calls.map(call => FailedCall(call, :rejected("no"))).reversed())
+    run = run.next(replies, calls.map(call => FailedCall(call, :rejected("no"))).reversed())
     rounds += 1
   }
 
   expected: List<RunOutcome<Int>> =
     requests.map(n => if n % 2 == 0 { :answered(1) } else { :rejected("no") })
-  if latest.report().outcomes != expected { fail WrongAnswer { shape } }
+  if run.report().outcomes != expected { fail WrongAnswer { shape } }
   Console.print("{shape}, {rounds} rounds: {Clock.monotonic() - started}")
 }
 
 // Each call is answered with a list, in which an odd request's place is blank.
-fn run_by_position(shape: Str, max_count: Count) {
+fn time_by_position(shape: Str, max_count: Count) {
   started = Clock.monotonic()
   requests = List.filled_by(length, n => n)
   plan: NumberPlan = Plan(requests, n => n, _ => 0, _ => 1, _ => Limits { max_count })
@@ -135,16 +135,16 @@ fn run_by_position(shape: Str, max_count: Count) {
 }
 
 fn main() {
-  run("many repeats", ids: 1000, destinations: 5, max_count: 100)
-  run("one huge batch", ids: length, destinations: 1, max_count: length)
-  run("a batch each", ids: length, destinations: 1, max_count: 1)
-  run("a destination each", ids: length, destinations: length, max_count: 100)
-  run_conflict()
-  run_sorted("sorted ids", destinations: 1)
-  run_sorted("sorted destinations", destinations: length)
-  run_failing("one huge call fails", destinations: 1, max_count: length)
-  run_failing("a call each fails", destinations: 1, max_count: 1)
-  run_failing("a destination each fails", destinations: length, max_count: 100)
-  run_by_position("one huge list", max_count: length)
-  run_by_position("a list each", max_count: 1)
+  time_plan("many repeats", ids: 1000, destinations: 5, max_count: 100)
+  time_plan("one huge batch", ids: length, destinations: 1, max_count: length)
+  time_plan("a batch each", ids: length, destinations: 1, max_count: 1)
+  time_plan("a destination each", ids: length, destinations: length, max_count: 100)
+  time_conflict()
+  time_sorted("sorted ids", destinations: 1)
+  time_sorted("sorted destinations", destinations: length)
+  time_failing_run("one huge call fails", destinations: 1, max_count: length)
+  time_failing_run("a call each fails", destinations: 1, max_count: 1)
+  time_failing_run("a destination each fails", destinations: length, max_count: 100)
+  time_by_position("one huge list", max_count: length)
+  time_by_position("a list each", max_count: 1)
 }
