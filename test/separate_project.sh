@@ -9,7 +9,7 @@ as_user() { sed 's|^import batch_out|import local/batch_out|' "$package/$1"; }
 
 enter_project_with_package
 
-mkdir readme demo tests
+mkdir readme demo tests tests/helpers
 awk '/^```/ { file = ($0 == "```stet") ? "readme/example" (++count) ".stet" : ""; next }
   file { print > file }' "$package/README.md"
 stet run readme/example1.stet > printed
@@ -18,6 +18,9 @@ expect_lines printed 'tea costs 250' 'jam was given up: no reply' '??? was rejec
 stet run readme/example2.stet > printed
 expect_lines printed 'thé' 'no answer' 'thé'
 
-for file in $(cd "$package" && echo demo/* tests/*); do as_user "$file" > "$file"; done
+for file in $(cd "$package" && echo demo/* tests/*.tests tests/helpers/*); do
+  as_user "$file" > "$file"
+done
+
 stet test demo
 stet test tests

@@ -1,5 +1,5 @@
 import batch_out { FailedCall, Limits, Place, Plan, WrongLength, replies_to }
-import ./shop { answers, calls, run_of, says }
+import ./helpers/shop { answers, calls, run_of, says }
 
 fn plan_of(numbers: [Int]) -> Plan<Int, Text, Int> {
   Plan(numbers, n => n, _ => "shop", _ => 1, _ => Limits {})

@@ -3,8 +3,8 @@ import batch_out { Run }
 import bytes { Bytes }
 import codec
 import json { Json }
-import ./rounding { through_store }
-import ./shop { NumberRun, answers, calls, rejected, run_of }
+import ./helpers/store { through_store }
+import ./helpers/shop { NumberRun, answers, calls, rejected, run_of }
 
 fn from_hex<T: Bytes<bytes.Anywhere> + Owned>(hex: Str) -> T {
   bytes.try_decode<T>(codec.from_hex(hex) else panic("it isn't hex")) else panic("it was refused")

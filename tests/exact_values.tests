@@ -2,14 +2,10 @@
 import batch_out { Address, Batch, FailedCall, Limits, Plan, Reply, Run }
 import json { Json }
 import time
-import ./rounding { through_store }
+import ./helpers/store { stored, tree_of }
 
 type Amount8 = Decimal(8)
 type Amount18 = Decimal(18)
-
-fn tree(text: Str) -> json.Tree { json.Tree.read_json(text) else panic("it isn't JSON") }
-
-fn stored<T: Json + Owned>(value: T) -> T { json.decode<T>(through_store(json.encode_deep(value))) }
 
 // Runs 1 and 2, with one reply. That comes again after the run has been through the store.
 fn answer_after_store<Value: Json + Owned + Copy + Equal>(id: Int, value: Value) -> Value {
@@ -28,12 +24,12 @@ fn answer_after_store<Value: Json + Owned + Copy + Equal>(id: Int, value: Value)
 
 test "a reply that's a JSON tree keeps its members' order and its numbers' spelling" {
   text = each(`{"name":"tea","cents":250}`, `{"price":2.50}`)
-  expect answer_after_store(1, tree(text)).json() == text
+  expect answer_after_store(1, tree_of(text)).json() == text
 }
 
 test "a request that's a JSON tree keeps its members' order" {
   text = `{"name":"tea","cents":250}`
-  plan = Plan([tree(text)], _ => 1, _ => "shop", _ => 1, _ => Limits {})
+  plan = Plan([tree_of(text)], _ => 1, _ => "shop", _ => 1, _ => Limits {})
   expect stored(plan) == plan
   expect stored(plan).batches().map(call => call.requests().map(one => one.json())) == [[text]]
 }
@@ -70,7 +66,7 @@ fn payload_of(drawn: Drawn) -> Payload {
     float: drawn.float,
     ordered: drawn.ordered,
     wait: time.Seconds(1us * (Int(drawn.micros).abs() * 10_000_001)),
-    tree: tree(json.encode(drawn.key)),
+    tree: tree_of(json.encode(drawn.key)),
     raw: json.encode_raw(drawn.ordered),
   }
 }

@@ -2,8 +2,8 @@
 // with.
 import batch_out { FailedCall, Limits, Plan, Reply, Run }
 import json { Json }
-import ./earlier_json { in_each_form }
-import ./rounding { through_store }
+import ./helpers/old_forms { in_each_form }
+import ./helpers/store { through_store }
 
 data Ask is Json { item: Text, currency: Text = "USD" }
 

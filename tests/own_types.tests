@@ -2,8 +2,8 @@
 import batch_out { Limits, Plan, Reply, Run }
 import format
 import json { Json }
-import ./earlier_json { in_each_form }
-import ./rounding { through_store }
+import ./helpers/old_forms { in_each_form }
+import ./helpers/store { through_store }
 
 fn plan_of<Request: Owned + Copy>(request: Request) -> Plan<Request, Text, Int> {
   Plan([copy request], _ => 1, _ => "shop", _ => 1, _ => Limits {})

@@ -1,5 +1,5 @@
 import batch_out { Address, Amount, Limits, Plan }
-import ./helpers { Lookup, Service, calls, order, plan_of, user }
+import ./helpers/lookups { Lookup, Service, calls, order, plan_of, user }
 
 test "no requests make no calls" {
   plan = plan_of([])

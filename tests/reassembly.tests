@@ -1,5 +1,5 @@
 import batch_out { Reply }
-import ./helpers { Service, order, plan_of, reply, user }
+import ./helpers/lookups { Service, order, plan_of, reply, user }
 
 test "each repeat gets the answer in its own position" {
   plan = plan_of([user(1), user(2), user(1), user(3)])

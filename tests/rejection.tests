@@ -1,5 +1,7 @@
 import batch_out { FailedCall, Limits, Plan, Run }
-import ./shop { NumberReply, NumberRun, answers, calls, rejected, run_of, says, unavailable }
+import ./helpers/shop {
+  NumberReply, NumberRun, answers, calls, rejected, run_of, says, unavailable,
+}
 
 // The shop rejects any call that holds a multiple of `bad`, and answers the others.
 fn after_round(run: NumberRun, bad: Int) -> NumberRun {

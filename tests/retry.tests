@@ -1,4 +1,4 @@
-import ./helpers { calls, order, plan_of, reply, user }
+import ./helpers/lookups { calls, order, plan_of, reply, user }
 
 test "only what's unanswered is asked again, in batches that are packed afresh" {
   plan = plan_of([user(1), user(2), user(3), user(4), user(5, size: 11), order(6), user(2)])

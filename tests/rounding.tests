@@ -2,44 +2,16 @@
 import batch_out { Amount, Limits, Plan, Reply }
 import bytes { Bytes }
 import json { Json }
-import ./earlier_json { in_each_form }
+import ./helpers/old_forms { in_each_form }
+import ./helpers/store { stored, through_store }
 
 type NumberPlan = Plan<Int, Text, Int>
 
 // A 64-bit float holds every whole number up to this one, which is 2^53 - 1.
 const max_exact = 9_007_199_254_740_991
 
-// Rounds every number to the nearest 64-bit float, and sorts the members of each object.
-pub fn through_store(text: Str) -> Text {
-  var tree = json.Tree.read_json(text) else panic("it isn't JSON")
-  round_numbers(edit tree)
-  tree.sort()
-  tree.json()
-}
-
-fn round_numbers(edit tree: json.Tree) {
-  match edit tree {
-    :number(number) => {
-      float = number.float() else panic("it's too large for a float")
-      number = json.Number.of("{float}") else panic("it isn't a JSON number")
-    }
-    :list(items) => for edit item in items { round_numbers(edit item) }
-    :object(fields) => fields.edit_each((_, value) => round_numbers(edit value))
-    else => {}
-  }
-}
-
-test "the store rounds and sorts" {
-  expect through_store(`{"b":[{"c":9007199254740993}],"a":9223372036854775807}`)
-    == `{"a":9223372036854776000,"b":[{"c":9007199254740992}]}`
-}
-
 fn plan_of(numbers: [Int], limits: Limits, size: Amount = 1) -> NumberPlan {
   Plan(numbers, n => n, _ => "shop", _ => size, _ => limits)
-}
-
-fn stored(plan: NumberPlan) -> NumberPlan {
-  json.decode<NumberPlan>(through_store(json.encode(plan)))
 }
 
 fn calls(plan: NumberPlan) -> List<List<Int>> { plan.batches().map(batch => batch.requests()) }

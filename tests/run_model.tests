@@ -4,7 +4,7 @@ import bytes { Bytes }
 import json { Json }
 import random
 import ./model { Answer, Capacity, Host, Request, Small, firsts, model_batches, model_outcome }
-import ./rounding { through_store }
+import ./helpers/store { through_store }
 
 type Attempts = Int where 1 <= it <= 4
 type RealRun = Run<Request, Host, Small, Bool>

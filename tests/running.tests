@@ -1,6 +1,6 @@
 import batch_out { FailedCall, Limits, Plan, RoundError, Run }
-import ./helpers { Lookup, Service, plan_of }
-import ./shop { answers, calls, run_of, says, unavailable }
+import ./helpers/lookups { Lookup, Service, plan_of }
+import ./helpers/shop { answers, calls, run_of, says, unavailable }
 
 test "the first round's calls are the plan's batches" (lookups: List<Lookup>) {
   plan = plan_of(lookups)

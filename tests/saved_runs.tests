@@ -1,9 +1,9 @@
 import batch_out { FailedCall, Limits, Plan, Reply, Run }
 import bytes { Bytes }
 import json { Json }
-import ./earlier_json { in_each_form }
-import ./rounding { through_store }
-import ./shop { NumberRun, answers, calls, rejected, run_of, says, unavailable }
+import ./helpers/old_forms { in_each_form }
+import ./helpers/store { through_store }
+import ./helpers/shop { NumberRun, answers, calls, rejected, run_of, says, unavailable }
 
 data Job is Json, Bytes { name: Text, run: NumberRun }
 

@@ -2,8 +2,9 @@ import batch_out { Limits, Plan, Reply }
 import bytes { Bytes }
 import codec
 import json { Json }
-import ./earlier_json { in_each_form }
-import ./helpers { Lookup, Service, order, plan_of, reply, user }
+import ./helpers/old_forms { in_each_form }
+import ./helpers/lookups { Lookup, Service, order, plan_of, reply, user }
+import ./helpers/store { through_store }
 
 type LookupPlan = Plan<Lookup, Service, Int>
 
@@ -113,10 +114,6 @@ test "quoted queues are refused unless they have one queue for each destination"
   expect json.decode<LookupPlan>(damaged) fails json.Error { path: "queues", .. }
 }
 
-// Many stores do this. It matters in an earlier version's plan, where text destinations and ids are
-// the names of members.
-fn with_sorted_members(text: Str) -> Text { json.sort_keys(text) else panic("it isn't JSON") }
-
 type NumberPlan = Plan<Int, Text, Int>
 
 fn users_then_orders() -> NumberPlan {
@@ -142,6 +139,7 @@ const old_hex = "82bea078c56445757365727382415fabed82ae7178ec1fffffffffffffff7f0
   + "ffffffffffff7f02620a821837fcfa0a01a402d85d61d6024575736572730145757365727303"
   + "4575736572730a466f7264657273"
 
+// Sorting matters in plain JSON, where text destinations and ids are the names of members.
 test "destinations keep their order, however the plan was saved" {
   plan = users_then_orders()
   old_bytes = codec.from_hex(old_hex) else panic("it isn't hex")
@@ -151,8 +149,8 @@ test "destinations keep their order, however the plan was saved" {
     bytes.try_decode<NumberPlan>(old_bytes) else panic("old bytes were refused"),
     json.decode<NumberPlan>(json.encode(plan)),
     json.decode<NumberPlan>(old_json),
-    json.decode<NumberPlan>(with_sorted_members(json.encode(plan))),
-    json.decode<NumberPlan>(with_sorted_members(old_json)),
+    json.decode<NumberPlan>(through_store(json.encode(plan))),
+    json.decode<NumberPlan>(through_store(old_json, only_sorts: true)),
   )
 
   expect loaded == plan
@@ -177,7 +175,7 @@ test "text ids stay in their batches when a plan's members are sorted" {
   words: List<Text> = ["tea", "jam", "bread"]
   plan = Plan(words, word => word, _ => "shop", _ => 1, _ => Limits { max_count: 2 })
   text = in_each_form(json.encode(plan))
-  loaded = json.decode<Plan<Text, Text, Text>>(with_sorted_members(text))
+  loaded = json.decode<Plan<Text, Text, Text>>(through_store(text))
   expect loaded == plan
   expect loaded.batches().map(batch => batch.requests()) == [["tea", "jam"], ["bread"]]
 }
@@ -208,7 +206,7 @@ test "a plan that's read back equals the original, and does the same" (
   loaded = each(
     bytes.try_decode<PagePlan>(bytes.encode(plan)) else panic("it was refused"),
     json.decode<PagePlan>(json.encode(plan)),
-    json.decode<PagePlan>(with_sorted_members(in_each_form(json.encode(plan)))),
+    json.decode<PagePlan>(through_store(in_each_form(json.encode(plan)))),
   )
 
   expect loaded == plan

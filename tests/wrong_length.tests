@@ -1,6 +1,6 @@
 // Follows README.md's advice for a list of the wrong length.
 import batch_out { Batch, FailedCall, Limits, Place, replies_to }
-import ./shop { NumberReply, NumberRun, calls, run_of, says }
+import ./helpers/shop { NumberReply, NumberRun, calls, run_of, says }
 
 data Listed { call: Batch<Int, Text, Int>, values: List<Int> }
 

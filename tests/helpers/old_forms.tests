@@ -1,5 +1,6 @@
 // Rewrites a saved plan or run in the forms of earlier versions.
 import json { Tree }
+import ./store { tree_of }
 
 pub fn in_each_form(text: Str) -> Text { each(Text(text), in_turn(text), unquoted(text)) }
 
@@ -40,5 +41,3 @@ fn with_parts(text: Str, names: [Str], change: fn(Tree) -> Tree) -> Text {
 
   tree.json()
 }
-
-fn tree_of(text: Str) -> Tree { Tree.read_json(text) else panic("it isn't JSON") }
