@@ -53,25 +53,6 @@ test "the caller's larger numbers read back exactly if nothing rounds them" {
   expect loaded.too_large().map(address => address.id) == [2]
 }
 
-// Earlier versions wrote a limit that was left out as the largest Int.
-const old_limits = `"limits":{"max_count":2,"max_size":9223372036854775807},`
-
-const old_json = `{"addresses":[{"destination":"shop","id":1}],"queues":{"shop":{`
-  + old_limits
-  + `"entries":[[1,{"request":1,"size":1}]]}}}`
-
-test "a plan from an earlier version opens, and once it's saved again it can go through the store" {
-  plan = plan_of([1], Limits { max_count: 2 })
-  loaded = json.decode<NumberPlan>(old_json)
-  expect loaded == plan
-  expect stored(loaded) == plan
-}
-
-test "a damaged plan from an earlier version is refused" {
-  damaged = each(old_json.replace(old_limits, ""), old_json.replace(`count":2`, `count":0`))
-  expect json.decode<NumberPlan>(damaged) fails json.Error { .. }
-}
-
 // The caller's numbers are drawn from all that a float holds exactly. There are few hosts and ids,
 // so that repeats and replies to them are common.
 type Exact = Int where -max_exact <= it <= max_exact

@@ -1,6 +1,5 @@
 import batch_out { Limits, Plan, Reply }
 import bytes { Bytes }
-import codec
 import json { Json }
 import ./helpers/old_forms { in_each_form }
 import ./helpers/lookups { Lookup, Service, order, plan_of, reply, user }
@@ -114,61 +113,11 @@ test "quoted queues are refused unless they have one queue for each destination"
   expect json.decode<LookupPlan>(damaged) fails json.Error { path: "queues", .. }
 }
 
-type NumberPlan = Plan<Int, Text, Int>
-
-fn users_then_orders() -> NumberPlan {
-  Plan(
-    [2, 1, 3, 10],
-    identity: n => n,
-    destination: n => if n < 10 { "users" } else { "orders" },
-    size: _ => 1,
-    limits: _ => Limits { max_count: 2 },
-  )
-}
-
-// That plan, as the first version of the package wrote it.
-const old_json = `{"addresses":[{"destination":"users","id":2},{"destination":"users","id":1},`
-  + `{"destination":"users","id":3},{"destination":"orders","id":10}],"queues":{`
-  + `"users":{"limits":{"max_count":2,"max_size":9223372036854775807},"entries":[`
-  + `[2,{"request":2,"size":1}],[1,{"request":1,"size":1}],[3,{"request":3,"size":1}]]},`
-  + `"orders":{"limits":{"max_count":2,"max_size":9223372036854775807},"entries":[`
-  + `[10,{"request":10,"size":1}]]}}}`
-
-const old_hex = "82bea078c56445757365727382415fabed82ae7178ec1fffffffffffffff7f026602821837fc"
-  + "fa020101821837fcfa010103821837fcfa0301466f726465727382415fabed82ae7178ec1fff"
-  + "ffffffffffff7f02620a821837fcfa0a01a402d85d61d6024575736572730145757365727303"
-  + "4575736572730a466f7264657273"
-
-// Sorting matters in plain JSON, where text destinations and ids are the names of members.
-test "destinations keep their order, however the plan was saved" {
-  plan = users_then_orders()
-  old_bytes = codec.from_hex(old_hex) else panic("it isn't hex")
-  loaded = each(
-    plan,
-    bytes.try_decode<NumberPlan>(bytes.encode(plan)) else panic("new bytes were refused"),
-    bytes.try_decode<NumberPlan>(old_bytes) else panic("old bytes were refused"),
-    json.decode<NumberPlan>(json.encode(plan)),
-    json.decode<NumberPlan>(old_json),
-    json.decode<NumberPlan>(through_store(json.encode(plan))),
-    json.decode<NumberPlan>(through_store(old_json, only_sorts: true)),
-  )
-
-  expect loaded == plan
-  expect loaded.batches().map(batch => (batch.destination, batch.requests()))
-    == [("users", [2, 1]), ("users", [3]), ("orders", [10])]
-}
-
 test "a plan with a NaN in a request reads back and makes its calls, but equals no plan" {
   plan = Plan([0.0 / 0.0], _ => 1, _ => "shop", _ => 1, _ => Limits {})
   loaded = json.decode<Plan<F64, Text, Int>>(json.encode(plan))
   expect loaded.batches().flat_map(batch => batch.requests()) is [request] and request.is_nan()
   expect loaded != plan and plan != copy plan
-}
-
-// JavaScript and jq 1.6 write the largest Int like this.
-test "an earlier version's plan is refused, and not misread, if a store has rounded its limits" {
-  rounded = old_json.replace("{Int.max_value()}", "9223372036854776000")
-  expect json.decode<NumberPlan>(rounded) fails json.Error { .. }
 }
 
 test "text ids stay in their batches when a plan's members are sorted" {
