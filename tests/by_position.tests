@@ -1,15 +1,11 @@
 import batch_out { FailedCall, Limits, Place, Plan, WrongLength, replies_to }
-import ./helpers/shop { answers, calls, run_of, says }
-
-fn plan_of(numbers: [Int]) -> Plan<Int, Text, Int> {
-  Plan(numbers, n => n, _ => "shop", _ => 1, _ => Limits {})
-}
+import ./helpers/shop { answers, batches, calls, plan_of, run_of, says }
 
 fn values(numbers: [Int]) -> List<Place<Int>> { numbers.map(n => :value(n)) }
 
 test "each value answers the request in its place, and the replies are in the call's order" {
   plan = plan_of([3, 1, 3, 2])
-  expect plan.batches().map(batch => batch.requests()) == [[3, 1, 2]]
+  expect batches(plan) == [[3, 1, 2]]
 
   replies = replies_to(plan.batches()[0], values([30, 10, 20]))
   expect replies == [says(3, 30), says(1, 10), says(2, 20)]
@@ -79,7 +75,7 @@ test "a value that means not found is an answer, and a blank isn't" {
   places: List<Place<Int?>> = [:value(10), :value(none), :blank]
   report = plan.reassemble(replies_to(plan.batches()[0], places))
   expect report.outcomes == [:answered(10), :answered(none), :unanswered]
-  expect report.retry.batches().map(batch => batch.requests()) == [[3]]
+  expect batches(report.retry) == [[3]]
 }
 
 test "a blank makes no conflict with a value that comes before or after it" {

@@ -1,38 +1,35 @@
-import batch_out { Amount, Count, Limits, Plan, Reply }
+import batch_out { Limits, Plan }
+import ./helpers/shop { NumberReply, plan_of, says }
 
-type NumberPlan = Plan<Int, Text, Int>
+const pairs = Limits { max_count: 2 }
 
 data Noted { id: Int, note: Text }
 
 // A Path has no `==`.
 data Upload { id: Int, file: Path }
 
-fn plan_of(numbers: [Int], max_count: Count = 2, size: Amount = 1) -> NumberPlan {
-  Plan(numbers, n => n, _ => "shop", _ => size, _ => Limits { max_count })
-}
-
 fn noted_plan(notes: [(Int, Text)]) -> Plan<Noted, Text, Int> {
   requests = notes.map(((id, note)) => Noted { id, note })
-  Plan(requests, request => request.id, _ => "shop", _ => 1, _ => Limits { max_count: 2 })
+  Plan(requests, request => request.id, _ => "shop", _ => 1, _ => pairs)
 }
 
-fn replies(values: [(Int, Int)]) -> List<Reply<Text, Int, Int>> {
-  values.map(((id, value)) => Reply { destination: "shop", id, value })
+fn replies(values: [(Int, Int)]) -> List<NumberReply> {
+  values.map(((id, value)) => says(id, value))
 }
 
 test "equal plans have the same request in each position" {
-  expect plan_of([1, 2, 1]) == plan_of([1, 2, 1])
-  expect plan_of([1, 2, 1]) != plan_of([2, 1, 1])
-  expect plan_of([1, 2, 1]) != plan_of([1, 2])
+  expect plan_of([1, 2, 1], pairs) == plan_of([1, 2, 1], pairs)
+  expect plan_of([1, 2, 1], pairs) != plan_of([2, 1, 1], pairs)
+  expect plan_of([1, 2, 1], pairs) != plan_of([1, 2], pairs)
 }
 
 test "plans for no requests are equal, whatever their limits" {
-  expect plan_of([]) == plan_of([], max_count: 3)
+  expect plan_of([], pairs) == plan_of([], Limits { max_count: 3 })
 }
 
 test "limits and sizes tell plans apart, even if their calls are the same" {
-  expect plan_of([1, 2]) != plan_of([1, 2], max_count: 3)
-  expect plan_of([1, 2]) != plan_of([1, 2], size: 2)
+  expect plan_of([1, 2], pairs) != plan_of([1, 2], Limits { max_count: 3 })
+  expect plan_of([1, 2], pairs) != plan_of([1, 2], pairs, size: 2)
 }
 
 test "only the first of a request's repeats tells plans apart" {
@@ -44,13 +41,13 @@ test "only the first of a request's repeats tells plans apart" {
 }
 
 test "a retry that has made no progress equals its plan" {
-  plan = plan_of([1, 2, 1, 3])
-  expect plan.reassemble(replies([(1, 5)])).retry == plan_of([2, 3])
+  plan = plan_of([1, 2, 1, 3], pairs)
+  expect plan.reassemble(replies([(1, 5)])).retry == plan_of([2, 3], pairs)
   expect plan.reassemble(replies([])).retry == plan
 }
 
 test "reports are equal just when all their parts are" {
-  plan = plan_of([1, 2, 1, 3])
+  plan = plan_of([1, 2, 1, 3], pairs)
   report = plan.reassemble(replies([(1, 5), (2, 6)]))
   expect report == plan.reassemble(replies([(2, 6), (1, 5)]))
   expect report != plan.reassemble(replies([(1, 5), (2, 7)]))
@@ -58,12 +55,12 @@ test "reports are equal just when all their parts are" {
 
   // These differ only in their conflicting replies, and then only in their retries.
   expect plan.reassemble(replies([(1, 5), (1, 6)])) != plan.reassemble(replies([(1, 5), (1, 7)]))
-  expect plan_of([1]).reassemble(replies([])) != plan_of([2]).reassemble(replies([]))
+  expect plan_of([1], pairs).reassemble(replies([])) != plan_of([2], pairs).reassemble(replies([]))
 }
 
 test "requests that can't be compared can still be planned and reassembled" {
   uploads = [Upload { id: 1, file: "tea.png" }, Upload { id: 2, file: "jam.png" }]
-  plan = Plan(uploads, upload => upload.id, _ => "shop", _ => 1, _ => Limits { max_count: 2 })
+  plan = Plan(uploads, upload => upload.id, _ => "shop", _ => 1, _ => pairs)
   report = plan.reassemble(replies([(1, 5)]))
   expect report.outcomes == [:answered(5), :unanswered]
   expect report.retry.batches().flat_map(batch => batch.requests()).map(upload => upload.id) == [2]

@@ -2,6 +2,7 @@
 import batch_out { Address, Batch, FailedCall, Limits, Plan, Reply, Run }
 import json { Json }
 import time
+import ./helpers/shop { plan_of }
 import ./helpers/store { stored, tree_of }
 
 type Amount8 = Decimal(8)
@@ -10,8 +11,7 @@ type Amount18 = Decimal(18)
 // Runs 1 and 2, with one reply. That comes again after the run has been through the store.
 fn answer_after_store<Value: Json + Owned + Copy + Equal>(id: Int, value: Value) -> Value {
   replies: List<Reply<Text, Int, Value>> = [Reply { destination: "shop", id, value }]
-  plan = Plan([1, 2], n => n, _ => "shop", _ => 1, _ => Limits {})
-  run = Run<Int, Text, Int, Value>(plan, attempts: 3).next(replies, [])
+  run = Run<Int, Text, Int, Value>(plan_of([1, 2]), attempts: 3).next(replies, [])
   loaded = stored(run)
   expect loaded == run
   expect loaded.calls().map(call => call.requests()) == [[3 - id]]

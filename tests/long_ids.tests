@@ -3,6 +3,7 @@ import batch_out { Count, FailedCall, Limits, Plan, Reply, Run }
 import bytes { Bytes }
 import json { Json }
 import random
+import ./helpers/shop { after_round }
 
 type TextRun = Run<Text, Text, Text, Int>
 
@@ -16,18 +17,8 @@ fn sentences_with(odd_one: Str, at: Size, count: Count) -> List<Text> {
   texts
 }
 
-// The shop rejects any call that holds the bad text, and answers the others.
-fn after_round(run: TextRun, bad: Str) -> TextRun {
-  var replies = List<Reply<Text, Text, Int>>(), failed = List<FailedCall<Text, Text>>()
-  for call in run.calls() {
-    if call.items.any(item => item.id == bad) {
-      failed.push(FailedCall(call, :rejected("too long")))
-    } else {
-      replies.append(call.items.map(item => Reply { destination: "shop", id: item.id, value: 1 }))
-    }
-  }
-
-  run.next(replies, failed)
+fn after_rejecting(run: TextRun, bad: Str) -> TextRun {
+  after_round(run, is_bad: text => text == bad, value_of: _ => 1)
 }
 
 test "a long id costs about the same wherever it stands, and only its own request is rejected" {
@@ -35,13 +26,13 @@ test "a long id costs about the same wherever it stands, and only its own reques
   long = "x".repeat(100_000)
   var as_json = List<Int>(), as_bytes = List<Int>()
   for at in [0, 5000, 9999] {
-    var run = after_round(run_of(sentences_with(long, at, count: 10_000)), bad: long)
+    var run = after_rejecting(run_of(sentences_with(long, at, count: 10_000)), bad: long)
     as_json.push(json.encode(run).size)
     as_bytes.push(bytes.encode(run).size)
 
-    while not run.is_finished() { run = after_round(run, bad: long) }
+    while not run.is_finished() { run = after_rejecting(run, bad: long) }
     outcomes = run.report().outcomes
-    expect outcomes[at] == :rejected("too long")
+    expect outcomes[at] == :rejected("bad id")
     expect outcomes.count(outcome => outcome == :answered(1)) == 9999
   }
 

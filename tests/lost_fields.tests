@@ -3,6 +3,7 @@
 import batch_out { FailedCall, Limits, Plan, Reply, Run }
 import json { Json }
 import ./helpers/old_forms { in_each_form }
+import ./helpers/shop { NumberPlan, batches, plan_of }
 import ./helpers/store { through_store }
 
 data Ask is Json { item: Text, currency: Text = "USD" }
@@ -30,7 +31,7 @@ test "a request's field isn't dropped, unless its type lists that field as remov
 }
 
 test "nor is a field of a reply's value" {
-  plan = Plan([1, 2], n => n, _ => "shop", _ => 1, _ => Limits {})
+  plan = plan_of([1, 2])
   reply = Reply<Text, Int, Ask> { destination: "shop", id: 1, value: tea_in_euros }
   run = Run<Int, Text, Int, Ask>(plan, attempts: 3).next([reply], [])
   expect json.decode_saved<Run<Int, Text, Int, Ask>>(json.encode(run)) == run
@@ -50,18 +51,18 @@ test "nor is a field of a destination" {
 }
 
 test "a limit whose name is misspelled isn't taken for one that was left out" {
-  saved = json.encode(Plan([1, 2, 3], n => n, _ => "shop", _ => 1, _ => Limits { max_count: 2 }))
-  plan = json.decode_strict<Plan<Int, Text, Int>>(saved)
-  expect plan.batches().map(call => call.requests()) == [[1, 2], [3]]
-  expect_refusal<Plan<Int, Text, Int>>(saved.replace("max_count", "max_cuont"))
+  saved = json.encode(plan_of([1, 2, 3], Limits { max_count: 2 }))
+  plan = json.decode_strict<NumberPlan>(saved)
+  expect batches(plan) == [[1, 2], [3]]
+  expect_refusal<NumberPlan>(saved.replace("max_count", "max_cuont"))
 }
 
 test "a limit that has been deleted counts as left out" {
-  plan = Plan([1, 2, 3], n => n, _ => "shop", _ => 1, _ => Limits { max_count: 2 })
+  plan = plan_of([1, 2, 3], Limits { max_count: 2 })
   saved = json.encode(plan).replace(`\"max_count\":2`, "")
-  loaded = json.decode_strict<Plan<Int, Text, Int>>(saved)
+  loaded = json.decode_strict<NumberPlan>(saved)
   expect loaded != plan
-  expect loaded.batches().map(call => call.requests()) == [[1, 2, 3]]
+  expect batches(loaded) == [[1, 2, 3]]
 }
 
 data RawAsk is Json { raw: json.RawJson, currency: Text = "USD" }

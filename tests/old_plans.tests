@@ -5,9 +5,8 @@ import json
 import ./helpers/old_data {
   from_hex, one_request_json, one_request_limits, two_destinations_hex, two_destinations_json,
 }
+import ./helpers/shop { NumberPlan, plan_of }
 import ./helpers/store { stored, through_store }
-
-type NumberPlan = Plan<Int, Text, Int>
 
 // This is the plan that `two_destinations_json` holds.
 fn users_then_orders() -> NumberPlan {
@@ -45,7 +44,7 @@ test "an earlier version's plan is refused, and not misread, if a store has roun
 }
 
 test "a plan from an earlier version opens, and once it's saved again it can go through the store" {
-  plan = Plan([1], n => n, _ => "shop", _ => 1, _ => Limits { max_count: 2 })
+  plan = plan_of([1], Limits { max_count: 2 })
   loaded = json.decode<NumberPlan>(one_request_json)
   expect loaded == plan
   expect stored(loaded) == plan

@@ -1,30 +1,20 @@
-import batch_out { FailedCall, Limits, Plan, Run }
+import batch_out { Limits, Plan, Run }
 import ./helpers/shop {
-  NumberReply, NumberRun, answers, calls, rejected, run_of, says, unavailable,
+  NumberRun, after_round, answers, calls, rejected, run_of, says, unavailable,
 }
 
-// The shop rejects any call that holds a multiple of `bad`, and answers the others.
-fn after_round(run: NumberRun, bad: Int) -> NumberRun {
-  var replies = List<NumberReply>(), failed = List<FailedCall<Text, Int>>()
-  for call in run.calls() {
-    if call.requests().any(n => n % bad == 0) {
-      failed.push(FailedCall(call, :rejected("bad id")))
-    } else {
-      replies.append(answers(call.requests()))
-    }
-  }
-
-  run.next(replies, failed)
+fn after_rejecting_multiples(run: NumberRun, of: Int) -> NumberRun {
+  after_round(run, is_bad: n => n % of == 0, value_of: n => n * 10)
 }
 
 test "a rejected call is halved until the bad request is alone, and late replies still count" {
   var run = run_of([1, 2, 3, 4, 5, 3], attempts: 1)
   expect calls(run) == [[1, 2, 3, 4, 5]]
-  run = after_round(run, bad: 3)
+  run = after_rejecting_multiples(run, of: 3)
   expect calls(run) == [[1, 2, 3], [4, 5]]
-  run = after_round(run, bad: 3)
+  run = after_rejecting_multiples(run, of: 3)
   expect calls(run) == [[1, 2], [3]]
-  run = after_round(run, bad: 3)
+  run = after_rejecting_multiples(run, of: 3)
   expect run.is_finished()
   expect run.report().outcomes == [
     :answered(10),
@@ -74,7 +64,7 @@ test "ten bad ids in ten thousand are found in seven rounds" {
   var run = run_of(numbers, attempts: 3, limits: Limits { max_count: 100 }), sizes = List<Int>()
   while not run.is_finished() {
     sizes.push(run.calls().size)
-    run = after_round(run, bad: 1000)
+    run = after_rejecting_multiples(run, of: 1000)
   }
 
   expect sizes == [100, 20, 20, 20, 20, 20, 20]

@@ -1,32 +1,25 @@
 // Passes saved plans through a store that treats JSON as JavaScript and jq 1.6 do.
-import batch_out { Amount, Limits, Plan, Reply }
+import batch_out { Limits, Plan, Reply }
 import bytes { Bytes }
 import json { Json }
 import ./helpers/old_forms { in_each_form }
+import ./helpers/shop { NumberPlan, batches, plan_of }
 import ./helpers/store { stored, through_store }
-
-type NumberPlan = Plan<Int, Text, Int>
 
 // A 64-bit float holds every whole number up to this one, which is 2^53 - 1.
 const max_exact = 9_007_199_254_740_991
 
-fn plan_of(numbers: [Int], limits: Limits, size: Amount = 1) -> NumberPlan {
-  Plan(numbers, n => n, _ => "shop", _ => size, _ => limits)
-}
-
-fn calls(plan: NumberPlan) -> List<List<Int>> { plan.batches().map(batch => batch.requests()) }
-
 test "a plan with one limit left out comes back from the store" {
   plan = plan_of([1, 2, 1, 3], each(Limits { max_count: 2 }, Limits { max_size: 2 }))
   expect stored(plan) == plan
-  expect calls(stored(plan)) == [[1, 2], [3]]
+  expect batches(stored(plan)) == [[1, 2], [3]]
 }
 
 test "a plan with both limits left out comes back from the store, and refuses nothing" {
   plan = plan_of([1, 2, 1, 3], Limits {}, size: each(1, max_exact))
   expect stored(plan) == plan
   expect stored(plan).too_large().is_empty()
-  expect calls(stored(plan)) == [[1, 2, 3]]
+  expect batches(stored(plan)) == [[1, 2, 3]]
 }
 
 data Job is Json { round: Int, plan: NumberPlan }
@@ -37,7 +30,7 @@ test "a retry comes back from the store in the caller's own record" {
     plan_of([1, 2, 1, 3], limits).reassemble([Reply { destination: "shop", id: 1, value: 5 }])
   job = json.decode<Job>(through_store(json.encode(Job { round: 2, plan: report.retry })))
   expect job == Job { round: 2, plan: plan_of([2, 3], limits) }
-  expect calls(job.plan) == [[2, 3]]
+  expect batches(job.plan) == [[2, 3]]
 }
 
 test "the caller's larger numbers read back exactly if nothing rounds them" {
@@ -49,7 +42,7 @@ test "the caller's larger numbers read back exactly if nothing rounds them" {
   )
 
   expect loaded == plan
-  expect calls(loaded) == [[1]]
+  expect batches(loaded) == [[1]]
   expect loaded.too_large().map(address => address.id) == [2]
 }
 
