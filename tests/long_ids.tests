@@ -7,7 +7,7 @@ import ./helpers/shop { after_round }
 
 type TextRun = Run<Text, Text, Text, Int>
 
-fn run_of(texts: [Text], limits: Limits = Limits {}) -> TextRun {
+fn text_run(texts: [Text], limits: Limits = Limits {}) -> TextRun {
   Run(Plan(texts, text => text, _ => "shop", _ => 1, _ => limits), attempts: 3)
 }
 
@@ -26,7 +26,7 @@ test "a long id costs about the same wherever it stands, and only its own reques
   long = "x".repeat(100_000)
   var as_json = List<Int>(), as_bytes = List<Int>()
   for at in [0, 5000, 9999] {
-    var run = after_rejecting(run_of(sentences_with(long, at, count: 10_000)), bad: long)
+    var run = after_rejecting(text_run(sentences_with(long, at, count: 10_000)), bad: long)
     as_json.push(json.encode(run).size)
     as_bytes.push(bytes.encode(run).size)
 
@@ -39,7 +39,7 @@ test "a long id costs about the same wherever it stands, and only its own reques
   for sizes in [as_json.sorted(), as_bytes.sorted()] { expect sizes[2] <= 2 * sizes[0] }
 }
 
-type Small = Int where 1 <= it <= 40
+type OneToForty = Int where 1 <= it <= 40
 
 fn draw_round(run: TextRun, edit rng: random.Rng) -> TextRun {
   var replies = List<Reply<Text, Text, Int>>(), failed = List<FailedCall<Text, Text>>()
@@ -64,14 +64,14 @@ fn draw_round(run: TextRun, edit rng: random.Rng) -> TextRun {
 const own_copies = 4
 
 test "whatever the shop does, a longer id only adds to its own request's part of a run" (
-  count: Small,
-  max_count: Small,
+  count: OneToForty,
+  max_count: OneToForty,
   seed: u64,
 ) {
   var rng = random.new(seed)
   at = rng.below(count)
-  var short = run_of(sentences_with("x".repeat(300), at, count), Limits { max_count })
-  var long = run_of(sentences_with("x".repeat(1300), at, count), Limits { max_count })
+  var short = text_run(sentences_with("x".repeat(300), at, count), Limits { max_count })
+  var long = text_run(sentences_with("x".repeat(1300), at, count), Limits { max_count })
   while not short.is_finished() {
     var same_rng = copy rng
     short = draw_round(short, edit rng)

@@ -96,10 +96,10 @@ data Order is Json { ask: Ask, spare: Ask?, wrapping: Wrapping }
 type OrderRun = Run<Order, Ask, Ask, Order>
 
 // There are few of each, so that repeats and replies to them are common.
-type Small = Int where 0 <= it <= 2
-data Drawn { item: Small, shop: Small, has_extras: Bool }
+type ZeroToTwo = Int where 0 <= it <= 2
+data Drawn { item: ZeroToTwo, shop: ZeroToTwo, has_extras: Bool }
 
-fn ask_of(n: Small) -> Ask { Ask { item: "{n}", currency: "EUR" } }
+fn ask_of(n: ZeroToTwo) -> Ask { Ask { item: "{n}", currency: "EUR" } }
 
 fn order_of(drawn: Drawn) -> Order {
   ask = ask_of(drawn.item)
@@ -107,7 +107,7 @@ fn order_of(drawn: Drawn) -> Order {
   Order { ask, spare: ask_of(drawn.shop), wrapping: :boxed(ask) }
 }
 
-fn run_of(requests: [Drawn], answers: [Drawn], are_rejected: Bool) -> OrderRun {
+fn order_run(requests: [Drawn], answers: [Drawn], are_rejected: Bool) -> OrderRun {
   plan = Plan(
     requests.map(order_of),
     identity: order => order.ask,
@@ -139,7 +139,7 @@ test "a run is refused if any object in it has a member that nothing would keep"
   answers: [Drawn; 2],
   are_rejected: Bool,
 ) {
-  run = run_of(requests, answers, are_rejected)
+  run = order_run(requests, answers, are_rejected)
   saved = in_each_form(json.encode(run))
   expect json.decode_saved<OrderRun>(saved) == run and json.decode_strict<OrderRun>(saved) == run
   for at, byte in saved.bytes {

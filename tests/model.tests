@@ -4,14 +4,17 @@ import random
 
 // There are few values of each, so that repeats, strays, conflicts and exact fits are common.
 pub type Host = north | south | east
-pub type Small = Int where 0 <= it <= 5
+pub type ZeroToFive = Int where 0 <= it <= 5
 
-pub data Request { host: Host, id: Small, size: Small }
-pub data Capacity { count: Int, size: Small } where 1 <= count <= 4
+pub data Request { host: Host, id: ZeroToFive, size: ZeroToFive }
+pub data Capacity { count: Int, size: ZeroToFive } where 1 <= count <= 4
 
-pub type Answer = Reply<Host, Small, Bool>
+pub type Answer = Reply<Host, ZeroToFive, Bool>
 
-pub fn plan_of(requests: [Request], capacities: [Capacity; 3]) -> Plan<Request, Host, Small> {
+pub fn real_plan(
+  requests: [Request],
+  capacities: [Capacity; 3],
+) -> Plan<Request, Host, ZeroToFive> {
   Plan(
     requests,
     identity: request => request.id,
@@ -36,7 +39,7 @@ pub fn firsts(requests: [Request]) -> List<Request> {
   found
 }
 
-fn is_sent(host: Host, id: Small, requests: [Request], capacities: [Capacity; 3]) -> Bool {
+fn is_sent(host: Host, id: ZeroToFive, requests: [Request], capacities: [Capacity; 3]) -> Bool {
   first =
     requests.first_where(request => request.host == host and request.id == id) else return false
   first.size <= capacities[Int(host)].size
@@ -65,7 +68,7 @@ pub fn model_batches(
 
 pub fn model_outcome(
   host: Host,
-  id: Small,
+  id: ZeroToFive,
   requests: [Request],
   capacities: [Capacity; 3],
   replies: [Answer],
@@ -78,7 +81,7 @@ pub fn model_outcome(
 }
 
 test "batches agree with the model" (requests: List<Request>, capacities: [Capacity; 3]) {
-  plan = plan_of(requests, capacities)
+  plan = real_plan(requests, capacities)
   expect plan.batches().map(batch => (batch.destination, batch.requests()))
     == model_batches(requests, capacities)
 
@@ -93,7 +96,7 @@ test "reports agree with the model" (
   replies: List<Answer>,
   seed: u64,
 ) {
-  plan = plan_of(requests, capacities)
+  plan = real_plan(requests, capacities)
   report = plan.reassemble(replies)
   outcomes =
     requests.map(request => model_outcome(request.host, request.id, requests, capacities, replies))
@@ -107,7 +110,7 @@ test "reports agree with the model" (
   unanswered = requests.filter(
     request => model_outcome(request.host, request.id, requests, capacities, replies) is :unanswered
   )
-  expect report.retry == plan_of(unanswered, capacities)
+  expect report.retry == real_plan(unanswered, capacities)
   expect report.retry.batches().map(batch => (batch.destination, batch.requests()))
     == model_batches(unanswered, capacities)
 
@@ -144,7 +147,7 @@ test "plans are equal just when the model's are" (
     else => changed_capacities[Int(other.host)] = capacity
   }
 
-  expect (plan_of(requests, capacities) == plan_of(changed, changed_capacities))
+  expect (real_plan(requests, capacities) == real_plan(changed, changed_capacities))
     == (model_plan(requests, capacities) == model_plan(changed, changed_capacities))
 }
 
@@ -152,8 +155,8 @@ test "retrying against services that answer one request a call ends with every a
   requests: List<Request>,
   capacities: [Capacity; 3],
 ) {
-  plan = plan_of(requests, capacities)
-  var replies = List<Reply<Host, Small, Text>>(), pending = plan
+  plan = real_plan(requests, capacities)
+  var replies = List<Reply<Host, ZeroToFive, Text>>(), pending = plan
   for _ in requests {
     for batch in pending.batches() {
       id = batch.items[batch.items.size - 1].id

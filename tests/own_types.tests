@@ -5,18 +5,19 @@ import json { Json }
 import ./helpers/old_forms { in_each_form }
 import ./helpers/store { through_store }
 
-fn plan_of<Request: Owned + Copy>(request: Request) -> Plan<Request, Text, Int> {
+fn plan_holding<Request: Owned + Copy>(request: Request) -> Plan<Request, Text, Int> {
   Plan([copy request], _ => 1, _ => "shop", _ => 1, _ => Limits {})
 }
 
-fn run_of<T: Owned + Copy>(value: T) -> Run<T, Text, Int, T> {
-  Run<T, Text, Int, T>(plan_of(value), 1).next([Reply { destination: "shop", id: 1, value }], [])
+fn run_holding<T: Owned + Copy>(value: T) -> Run<T, Text, Int, T> {
+  Run<T, Text, Int, T>(plan_holding(value), 1)
+    .next([Reply { destination: "shop", id: 1, value }], [])
 }
 
 fn expect_to_come_back<T: Json + Owned + Copy + Equal>(value: T) {
-  saved = through_store(json.encode_deep(run_of(value)))
-  expect json.decode<Run<T, Text, Int, T>>(saved) == run_of(value)
-  expect json.decode_strict<Run<T, Text, Int, T>>(saved) == run_of(value)
+  saved = through_store(json.encode_deep(run_holding(value)))
+  expect json.decode<Run<T, Text, Int, T>>(saved) == run_holding(value)
+  expect json.decode_strict<Run<T, Text, Int, T>>(saved) == run_holding(value)
 }
 
 // This can't be saved as bytes.
@@ -31,7 +32,7 @@ test "optional values, nulls, odd texts and types that only have JSON come back"
 
 // A service's own JSON may be like this, though `json.decode_strict` refuses it.
 test "raw JSON that repeats a name comes back" {
-  run = run_of(json.decode<json.RawJson>(`{"a":1,"a":2}`))
+  run = run_holding(json.decode<json.RawJson>(`{"a":1,"a":2}`))
   saved = through_store(json.encode(run))
   expect json.decode<Run<json.RawJson, Text, Int, json.RawJson>>(saved) == run
   expect json.decode_saved<Run<json.RawJson, Text, Int, json.RawJson>>(saved) == run
@@ -42,8 +43,8 @@ type Query = word | inside(List<Query>)
 test "a run that's too deep to read back isn't written" {
   var query = Query.word, deepest = 0
   for depth in 0..300 {
-    saved = json.encode_deep(run_of(query)) catch _ { break }
-    expect json.decode<Run<Query, Text, Int, Query>>(saved) == run_of(query)
+    saved = json.encode_deep(run_holding(query)) catch _ { break }
+    expect json.decode<Run<Query, Text, Int, Query>>(saved) == run_holding(query)
     deepest = depth
     query = :inside([query])
   }
@@ -54,7 +55,7 @@ test "a run that's too deep to read back isn't written" {
 data Task is Json { subtasks: Run<Int, Text, Int, Task>? }
 
 test "a value can hold a run of such values" {
-  plan = plan_of(1)
+  plan = plan_holding(1)
   reply = Reply<Text, Int, Task> { destination: "shop", id: 1, value: Task { subtasks: none } }
   task = Task { subtasks: Run<Int, Text, Int, Task>(plan, 1).next([reply], []) }
   expect json.decode<Task>(json.encode_deep(task)) == task
@@ -74,14 +75,14 @@ data Job<T: Owned + Copy> { run: Run<T, Text, Int, T> }
 Job<T: Json> is Json { is_saved = true }
 
 test "a request or a value of an earlier version is upgraded, and a current one isn't" {
-  current = Job { run: run_of(InCents { price: 300 }) }
-  earlier = Job { run: run_of(InDollars { price: 3 }) }
+  current = Job { run: run_holding(InCents { price: 300 }) }
+  earlier = Job { run: run_holding(InDollars { price: 3 }) }
   saved = in_each_form(each(json.encode(earlier), json.encode(current)))
   expect json.decode_saved<Job<InCents>>(through_store(saved)) == current
 }
 
 test "a version that's newer than the program's is refused" {
-  saved = in_each_form(json.encode(Job { run: run_of(InCents { price: 300 }) }))
+  saved = in_each_form(json.encode(Job { run: run_holding(InCents { price: 300 }) }))
   expect json.decode<Job<InDollars>>(saved) fails json.Error { .. }
 }
 
@@ -96,7 +97,7 @@ pub Secret is format.Confidential
 
 // A server writes its replies in this way.
 test "a confidential request can be written where any other record could hold it" {
-  plan = plan_of(Secret { text: "tea" })
+  plan = plan_holding(Secret { text: "tea" })
   expect json.decode<Plan<Secret, Text, Int>>(json.any_encode(plan)) == plan
 }
 
@@ -104,6 +105,6 @@ type Tagged = running(Run<Int, Text, Int, Int>) | done
 Tagged is Json { tag = :member("kind") }
 
 test "a run can be what a tagged case holds" {
-  tagged = Tagged.running(run_of(1))
+  tagged = Tagged.running(run_holding(1))
   expect json.decode<Tagged>(through_store(json.encode(tagged))) == tagged
 }

@@ -1,23 +1,23 @@
 import batch_out { Address, Amount, Limits, Plan }
-import ./helpers/lookups { Lookup, Service, calls, order, plan_of, user }
+import ./helpers/lookups { Lookup, Service, ids_by_batch, lookup_plan, order, user }
 
 test "no requests make no calls" {
-  plan = plan_of([])
+  plan = lookup_plan([])
   expect plan.batches().is_empty() and plan.too_large().is_empty()
 }
 
 test "repeats are sent once, and each destination has its own batches and limits" {
-  plan = plan_of([order(5), user(3), user(1), order(4), user(3), order(6), user(2), order(5)])
-  expect calls(plan) == [(:orders, [5, 4, 6]), (:users, [3, 1]), (:users, [2])]
+  plan = lookup_plan([order(5), user(3), user(1), order(4), user(3), order(6), user(2), order(5)])
+  expect ids_by_batch(plan) == [(:orders, [5, 4, 6]), (:users, [3, 1]), (:users, [2])]
 }
 
 test "the same id at two destinations is two requests" {
-  expect calls(plan_of([user(7), order(7)])) == [(:users, [7]), (:orders, [7])]
+  expect ids_by_batch(lookup_plan([user(7), order(7)])) == [(:users, [7]), (:orders, [7])]
 }
 
 test "the first of a request's repeats is the one that's measured and sent" {
   first = Lookup { ..user(1), note: "first" }
-  plan = plan_of([first, Lookup { ..user(1, size: 99), note: "second" }])
+  plan = lookup_plan([first, Lookup { ..user(1, size: 99), note: "second" }])
   expect plan.batches().map(batch => batch.requests()) == [[first]]
   expect plan.too_large().is_empty()
 }
@@ -31,14 +31,14 @@ test "an identity can be a tuple or a record" {
 }
 
 test "a plan has the address of each request, in its position" {
-  expect plan_of([user(1), order(2), user(1)]).addresses.map(at => (at.destination, at.id))
+  expect lookup_plan([user(1), order(2), user(1)]).addresses.map(at => (at.destination, at.id))
     == [(:users, 1), (:orders, 2), (:users, 1)]
 }
 
 test "a request that's too large for its own destination is reported once, and isn't sent" {
-  plan = plan_of([user(1, size: 11), order(1, size: 11), user(1, size: 11), user(2, size: 10)])
+  plan = lookup_plan([user(1, size: 11), order(1, size: 11), user(1, size: 11), user(2, size: 10)])
   expect plan.too_large() == [Address { destination: :users, id: 1 }]
-  expect calls(plan) == [(:users, [2]), (:orders, [1])]
+  expect ids_by_batch(plan) == [(:users, [2]), (:orders, [1])]
 }
 
 test "a limit that's left out ends no batch" {

@@ -51,9 +51,9 @@ test "the caller's larger numbers read back exactly if nothing rounds them" {
 type Exact = Int where -max_exact <= it <= max_exact
 type ExactAmount = Int where 0 <= it <= max_exact
 type ExactCount = Int where 1 <= it <= max_exact
-type Small = Int where 0 <= it <= 2
+type ZeroToTwo = Int where 0 <= it <= 2
 
-data Request is Json { host: Small, id: Small, size: ExactAmount, payload: Exact }
+data Request is Json { host: ZeroToTwo, id: ZeroToTwo, size: ExactAmount, payload: Exact }
 
 // A none is a limit that's left out.
 data GivenLimits { count: ExactCount?, size: ExactAmount? }
@@ -68,7 +68,7 @@ fn limits_from(given: GivenLimits) -> Limits {
 test "if the caller's numbers are under 2^53, any plan comes back from the store the same" (
   requests: List<Request>,
   given: [GivenLimits; 3],
-  answers: List<(Small, Small, Bool)>,
+  answers: List<(ZeroToTwo, ZeroToTwo, Bool)>,
 ) {
   first = Plan(
     requests,

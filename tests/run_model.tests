@@ -3,11 +3,11 @@ import batch_out { Batch, FailedCall, Failure, Place, Run, RunOutcome, replies_t
 import bytes { Bytes }
 import json { Json }
 import random
-import ./model { Answer, Capacity, Host, Request, Small, firsts, model_batches, model_outcome }
 import ./helpers/store { through_store }
+import ./model { Answer, Capacity, Host, Request, ZeroToFive, firsts, model_batches, model_outcome }
 
 type Attempts = Int where 1 <= it <= 4
-type RealRun = Run<Request, Host, Small, Bool>
+type RealRun = Run<Request, Host, ZeroToFive, Bool>
 
 data Call { requests: List<Request>, is_half: Bool }
 
@@ -117,7 +117,7 @@ fn expect_agreement(
   seed: u64,
   lists_per_round: Size = 0,
 ) {
-  plan = model.plan_of(requests, capacities)
+  plan = model.real_plan(requests, capacities)
   var run: RealRun = Run(plan, attempts), slow = Model { requests, capacities, attempts }
   var rng = random.new(seed)
   slow.start_round([])
@@ -125,7 +125,7 @@ fn expect_agreement(
   var max_rounds = Int(attempts)
   while 2.pow(max_rounds - attempts) < firsts(requests).size { max_rounds += 1 }
 
-  var calls_so_far = List<Batch<Request, Host, Small>>()
+  var calls_so_far = List<Batch<Request, Host, ZeroToFive>>()
 
   // The last rounds only bring late replies.
   for round in 0..max_rounds + 2 {
@@ -148,7 +148,7 @@ fn expect_agreement(
     expect replies == slow_replies
 
     failures = calls.map(_ => draw_failure(edit rng))
-    var failed = List<FailedCall<Host, Small>>()
+    var failed = List<FailedCall<Host, ZeroToFive>>()
     for at, call in calls { failed.push(FailedCall(call, failures[at] else continue)) }
 
     in_order = run.next(replies, failed)

@@ -1,9 +1,9 @@
 import batch_out { FailedCall, Limits, Plan, RoundError, Run }
-import ./helpers/lookups { Lookup, Service, plan_of }
+import ./helpers/lookups { Lookup, Service, lookup_plan }
 import ./helpers/shop { answers, calls, run_of, says, unavailable }
 
 test "the first round's calls are the plan's batches" (lookups: List<Lookup>) {
-  plan = plan_of(lookups)
+  plan = lookup_plan(lookups)
   expect Run<Lookup, Service, Int, Text>(plan, attempts: 1).calls() == plan.batches()
 }
 

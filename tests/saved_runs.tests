@@ -2,8 +2,8 @@ import batch_out { FailedCall, Limits, Plan, Reply, Run }
 import bytes { Bytes }
 import json { Json }
 import ./helpers/old_forms { in_each_form }
-import ./helpers/store { through_store }
 import ./helpers/shop { NumberRun, answers, calls, rejected, run_of, says, unavailable }
+import ./helpers/store { through_store }
 
 data Job is Json, Bytes { name: Text, run: NumberRun }
 

@@ -1,20 +1,20 @@
 import batch_out { Limits, Plan, Reply }
 import bytes { Bytes }
 import json { Json }
+import ./helpers/lookups { Lookup, Service, lookup_plan, order, reply, user }
 import ./helpers/old_forms { in_each_form }
-import ./helpers/lookups { Lookup, Service, order, plan_of, reply, user }
 import ./helpers/store { through_store }
 
 type LookupPlan = Plan<Lookup, Service, Int>
 
 test "a plan that's read back is the same plan" (lookups: List<Lookup>) {
-  plan = plan_of(lookups)
+  plan = lookup_plan(lookups)
   expect json.decode<LookupPlan>(json.encode(plan)) == plan
   expect bytes.try_decode<LookupPlan>(bytes.encode(plan)) == plan
 }
 
 test "a plan that's read back makes the same calls, and takes the replies" {
-  plan = plan_of([order(9), user(3), user(1), user(3), user(2), user(4, size: 11)])
+  plan = lookup_plan([order(9), user(3), user(1), user(3), user(2), user(4, size: 11)])
   loaded = json.decode<LookupPlan>(json.encode(plan))
   expect loaded.batches() == plan.batches()
   expect loaded.reassemble([reply(user(3), "Cy")]) == plan.reassemble([reply(user(3), "Cy")])
@@ -23,7 +23,7 @@ test "a plan that's read back makes the same calls, and takes the replies" {
 data Job is Json, Bytes { round: Int, plan: LookupPlan }
 
 test "a plan can be copied into the caller's own record, and be saved and compared with it" {
-  plan = plan_of([user(1), order(2), user(1)])
+  plan = lookup_plan([user(1), order(2), user(1)])
   job = Job { round: 1, plan: copy plan }
   expect job.plan == plan
   expect json.decode<Job>(json.encode(job)) == job
@@ -48,7 +48,7 @@ fn saved(addresses: Str, limits_json: Str, entries: Str, form: Form = :current) 
 }
 
 test "the saved form stays the same, so that plans from an earlier version can be read" {
-  expect json.encode(plan_of([user(1), user(1)])) == saved("{address},{address}", limits, entry)
+  expect json.encode(lookup_plan([user(1), user(1)])) == saved("{address},{address}", limits, entry)
 }
 
 test "a limit that's left out is left out of the saved form" {
@@ -65,7 +65,7 @@ test "a limit that's left out is left out of the saved form" {
 
 test "the limits of a destination that a saved plan doesn't use don't tell it apart" {
   loaded = json.decode<LookupPlan>(saved("", limits, "", form: each(Form.all)))
-  expect loaded == plan_of([]) and plan_of([]) == loaded
+  expect loaded == lookup_plan([]) and lookup_plan([]) == loaded
 }
 
 test "a saved plan whose parts don't agree is refused" {
@@ -86,7 +86,7 @@ test "a saved plan whose parts don't agree is refused" {
 test "a saved plan that has lost a size or a destination's limits is refused" {
   form = each(Form.all)
   whole = saved(address, limits, entry, form)
-  expect json.decode<LookupPlan>(whole) == plan_of([user(1)])
+  expect json.decode<LookupPlan>(whole) == lookup_plan([user(1)])
 
   damaged = each(
     saved(address, limits, entry.replace(`},"size":1`, "}"), form),
@@ -131,9 +131,9 @@ test "text ids stay in their batches when a plan's members are sorted" {
 
 // There are few values of each, so that repeats, conflicts and requests that are too large are
 // common.
-type Small = Int where 0 <= it <= 3
+type ZeroToThree = Int where 0 <= it <= 3
 
-data Page is Json, Bytes { host: Small, path: Small, size: Small }
+data Page is Json, Bytes { host: ZeroToThree, path: ZeroToThree, size: ZeroToThree }
 
 type PagePlan = Plan<Page, Text, Text>
 

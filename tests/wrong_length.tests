@@ -52,13 +52,13 @@ test "a late list of the wrong length doesn't get its round refused" {
   expect run.report().outcomes == [:answered(10), :answered(20), :answered(30)]
 }
 
-type Small = Int where 1 <= it <= 20
+type OneToTwenty = Int where 1 <= it <= 20
 
 test "whatever a service leaves out, only that is lost, even if its old lists keep coming" (
-  numbers: List<Small>,
-  left_out: List<Small>,
-  max_count: Small,
-  attempts: Small,
+  numbers: List<OneToTwenty>,
+  left_out: List<OneToTwenty>,
+  max_count: OneToTwenty,
+  attempts: OneToTwenty,
 ) {
   var run = run_of(numbers.map(n => Int(n)), attempts, Limits { max_count })
   var earlier = List<Listed>()

@@ -1,3 +1,4 @@
+// Plans whose requests are records, which go to two services with different limits.
 import batch_out { Amount, Limits, Plan, Reply }
 import bytes { Bytes }
 import json { Json }
@@ -15,7 +16,7 @@ pub table limits_of(service: Service) -> Limits {
   :orders => Limits { max_count: 3, max_size: 20 }
 }
 
-pub fn plan_of(lookups: [Lookup]) -> Plan<Lookup, Service, Int> {
+pub fn lookup_plan(lookups: [Lookup]) -> Plan<Lookup, Service, Int> {
   Plan(
     lookups,
     identity: lookup => lookup.id,
@@ -26,7 +27,7 @@ pub fn plan_of(lookups: [Lookup]) -> Plan<Lookup, Service, Int> {
 }
 
 // Each batch as its destination and its ids.
-pub fn calls(plan: Plan<Lookup, Service, Int>) -> List<(Service, List<Int>)> {
+pub fn ids_by_batch(plan: Plan<Lookup, Service, Int>) -> List<(Service, List<Int>)> {
   plan.batches().map(batch => (batch.destination, batch.items.map(item => item.id)))
 }
 

@@ -1,4 +1,4 @@
-// Rewrites a saved plan or run in the forms of earlier versions.
+// Rewrites a saved plan or run in the older forms of JSON that saving.stet lists.
 import json { Tree }
 import ./store { tree_of }
 
