@@ -7,7 +7,7 @@ pub module
 // package comes with a library.
 must not panic
 
-part by_position, failures, reassembly, running, saving, proofs/finishing, proofs/lemmas
+part by_position, failures, queue, reassembly, running, saving, proofs/finishing, proofs/lemmas
 
 import bytes { Bytes }
 import json { Json }
@@ -28,11 +28,6 @@ pub type QuotedList<T: Owned> = quoting.QuotedList<T>
 // Requests with the same address are one request. The destination is part of it, since two services
 // may use the same id for different things.
 pub data Address<Destination: Owned, Id: Owned> { destination: Destination, id: Id }
-
-data Entry<Request: Owned> { request: Request, size: Amount }
-
-// The distinct requests for one destination.
-data Queue<Request: Owned, Id: Owned + Key> { limits: Limits, entries: Map<Id, Entry<Request>> }
 
 // What to send, and where each reply belongs. It holds only data, and no call changes it.
 pub type Plan<Request: Owned + Copy, Destination: Owned + Copy + Key, Id: Owned + Copy + Key> {
@@ -239,45 +234,6 @@ fn Plan.narrowed_to(
   Plan { addresses, queues }
 }
 
-fn Queue.batches<Request: Copy, Id: Copy, Destination: Owned + Copy + Key>(
-  self,
-  destination: Destination,
-) -> List<Batch<Request, Destination, Id>> {
-  claim every address: Address<Destination, Id> {
-    times_sent(result, address)
-      == if address.destination == destination and @is_due(address.id) { 1 } else { 0 }
-  }
-
-  claim every batch in result { batch.destination == destination and batch.obeys(@limits) }
-  claim every batch in result {
-    every item in batch.items { @holds(item) }
-  }
-
-  claim every at in 1..result.size { result[at - 1].is_too_full_for(result[at], @limits) }
-  claim addresses_sent(result)
-    == @entries.keys().filter(id => @is_due(id)).map(id => Address { destination, id })
-
-  items = @entries.map((id, entry) => Item { id, request: entry.request, size: entry.size })
-  batches = packing.pack(destination, items, @limits)
-
-  // `pack` speaks of items, so these say what the items are in terms of the queue.
-  prove every item in items { @holds(item) }
-
-  // Each id that's due has one item that fits.
-  prove every id: Id {
-    items.count(item => item.id == id and item.size <= @limits.max_size)
-      == if @is_due(id) { 1 } else { 0 }
-  }
-
-  proof {
-    times_sent_to_one(batches, destination)
-    addresses_sent_to_one(batches, destination)
-    due_items_have_due_ids(self, destination, items, @entries.keys())
-  }
-
-  batches
-}
-
 fn Plan.sends(self, address: Address<Destination, Id>) -> Bool {
   claim result == @is_due(address)
 
@@ -311,6 +267,11 @@ pub spec fn Plan.is_part_of(self, whole: Plan<Request, Destination, Id>) -> Bool
   }
 }
 
+// Whether a call is within its destination's limits, and holds only what was planned for it.
+pub spec fn Plan.allows(self, call: Batch<Request, Destination, Id>) -> Bool {
+  @queues.get(call.destination) is some(queue) and queue.allows(call)
+}
+
 // Whether each batch is the last for its destination, or has no room for the next request.
 pub spec fn Plan.ends_none_early(self, batches: [Batch<Request, Destination, Id>]) -> Bool {
   every at in 1..batches.size {
@@ -332,16 +293,6 @@ pub spec fn Plan.due_among(
 
 spec fn Plan.ids_for(self, destination: Destination) -> [Id] {
   if @queues.get(destination) is some(queue) { queue.entries.keys() } else { [] }
-}
-
-spec fn Queue.is_due(self, id: Id) -> Bool {
-  @entries.get(id) is some(entry) and entry.size <= @limits.max_size
-}
-
-spec fn Queue.holds(self, item: Item<Request, Id>) -> Bool {
-  @entries.get(item.id) is some(entry)
-    and identical(item.request, entry.request)
-    and item.size == entry.size
 }
 
 spec fn has_entry<Request: Owned, Destination: Owned + Key, Id: Owned + Key>(
@@ -399,4 +350,11 @@ pub spec fn times_sent<Request: Owned, Destination: Owned + Key, Id: Owned + Key
   } else {
     0
   })
+}
+
+pub spec fn carries<Request: Owned, Destination: Owned + Key, Id: Owned + Key>(
+  call: Batch<Request, Destination, Id>,
+  address: Address<Destination, Id>,
+) -> Bool {
+  call.destination == address.destination and call.items.any(item => item.id == address.id)
 }

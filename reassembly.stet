@@ -97,6 +97,16 @@ pub fn Reply.address<Destination: Copy, Id: Copy, Value>(self) -> Address<Destin
   Address { destination: @destination, id: @id }
 }
 
+fn addresses_of<Destination: Owned + Copy + Key, Id: Owned + Copy + Key, Value: Owned>(
+  replies: [Reply<Destination, Id, Value>],
+) -> Set<Address<Destination, Id>> {
+  claim every address: Address<Destination, Id> {
+    result.has(address) == replies.any(reply => reply.is_for(address))
+  }
+
+  Set.of(replies.map(reply => reply.address()))
+}
+
 // For each address that has replies, the value that they agree on, or else a conflict.
 fn tally<Destination: Owned + Copy + Key, Id: Owned + Copy + Key, Value: Owned + Copy + Equal>(
   replies: [Reply<Destination, Id, Value>],

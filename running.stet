@@ -260,27 +260,6 @@ fn Run.calls_to(
   queue.in_order(calls)
 }
 
-// Orders calls by where their first requests stand in this queue.
-fn Queue.in_order<Request, Id, Destination: Owned + Key>(
-  self,
-  take calls: List<Batch<Request, Destination, Id>>,
-) -> List<Batch<Request, Destination, Id>> {
-  proved require every call in calls { @position_of(call) is not none }
-
-  claim is_permutation(result, old calls)
-
-  // The `proved require` shows that every call has a position.
-  calls.sort_by_int(call => @position_of(call) else @entries.size)
-  calls
-}
-
-fn Queue.position_of<Request, Id, Destination: Owned>(
-  self,
-  call: Batch<Request, Destination, Id>,
-) -> Int? {
-  @entries.position((try call.items.first()).id)
-}
-
 // A queue's requests that have no reply and haven't ended. Those in no half are one group.
 fn Run.waiting_by_half(
   self,
@@ -389,16 +368,6 @@ fn Run.progress_of(self, address: Address<Destination, Id>) -> Standing {
   @progress.get(address) else :waiting(Pending { attempts_used: 0, reason: none, half: none })
 }
 
-fn addresses_of<Destination: Owned + Copy + Key, Id: Owned + Copy + Key, Value: Owned>(
-  replies: [Reply<Destination, Id, Value>],
-) -> Set<Address<Destination, Id>> {
-  claim every address: Address<Destination, Id> {
-    result.has(address) == replies.any(reply => reply.is_for(address))
-  }
-
-  Set.of(replies.map(reply => reply.address()))
-}
-
 // The claims above are written in terms of these definitions, which are never compiled.
 
 // Whether this is one of the plan's requests, and isn't too large, has no reply and hasn't ended.
@@ -461,23 +430,4 @@ spec fn Run.keeps_halves_apart(self, call: Batch<Request, Destination, Id>) -> B
 
 spec fn Run.half_of(self, destination: Destination, id: Id) -> NumberedHalf? {
   if @progress_of(Address { destination, id }) is :waiting(waiting) { waiting.half } else { none }
-}
-
-pub spec fn carries<Request: Owned, Destination: Owned + Key, Id: Owned + Key>(
-  call: Batch<Request, Destination, Id>,
-  address: Address<Destination, Id>,
-) -> Bool {
-  call.destination == address.destination and call.items.any(item => item.id == address.id)
-}
-
-// Whether a call is within its destination's limits, and holds only what was planned for it.
-pub spec fn Plan.allows(self, call: Batch<Request, Destination, Id>) -> Bool {
-  @queues.get(call.destination) is some(queue) and queue.allows(call)
-}
-
-spec fn Queue.allows<Request, Id, Destination: Owned>(
-  self,
-  call: Batch<Request, Destination, Id>,
-) -> Bool {
-  call.obeys(@limits) and every item in call.items { @holds(item) }
 }
