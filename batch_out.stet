@@ -7,7 +7,8 @@ pub module
 // package comes with a library.
 must not panic
 
-part by_position, failures, queue, reassembly, running, saving, proofs/finishing, proofs/lemmas
+part by_position, failures, forming, queue, reassembly, running, saving, settling
+part proofs/finishing, proofs/lemmas
 
 import bytes { Bytes }
 import json { Json }

@@ -1,4 +1,6 @@
-// Sees a plan through rounds of calls, until each request has a reply or has ended.
+// Sees a plan through rounds of calls, until each request has a reply or has ended. These are a
+// run's public calls. forming.stet forms a round's calls, and settling.stet records what came of
+// them.
 part of batch_out
 
 // A plan, and what has come of it so far. It holds only data, and no call changes it.
@@ -221,149 +223,6 @@ fn Run.outcome_of(
   }
 }
 
-fn Run.calls_to(
-  self,
-  destination: Destination,
-  queue: Queue<Request, Id>,
-  replied: Set<Address<Destination, Id>>,
-) -> List<Batch<Request, Destination, Id>> {
-  claim every call in result { call.destination == destination and queue.allows(call) }
-  claim every call in result { @keeps_halves_apart(call) }
-  claim every address: Address<Destination, Id> {
-    times_sent(result, address) == Int(
-      address.destination == destination
-        and queue.is_due(address.id)
-        and not replied.has(address)
-        and @progress_of(address) is :waiting(_)
-    )
-  }
-
-  groups = @waiting_by_half(destination, queue, replied)
-  var calls = List<Batch<Request, Destination, Id>>()
-  for half, entries in groups {
-    invariant every call in calls { call.destination == destination and queue.allows(call) }
-    invariant every call in calls { @keeps_halves_apart(call) }
-    invariant every address: Address<Destination, Id> {
-      times_sent(calls, address) == Int(
-        address.destination == destination
-          and queue.is_due(address.id)
-          and not replied.has(address)
-          and @progress_of(address) is :waiting(waiting)
-          and not _rest.has(waiting.half)
-      )
-    }
-
-    group = Queue { limits: limits_within(half, queue.limits), entries }
-    calls.append(group.batches(destination))
-  }
-
-  queue.in_order(calls)
-}
-
-// A queue's requests that have no reply and haven't ended. Those in no half are one group.
-fn Run.waiting_by_half(
-  self,
-  destination: Destination,
-  queue: Queue<Request, Id>,
-  replied: Set<Address<Destination, Id>>,
-) -> Map<NumberedHalf?, Map<Id, Entry<Request>>> {
-  claim every half, entries in result {
-    every id, entry in entries {
-      identical(queue.entries.get(id), some(entry))
-        and not replied.has(Address { destination, id })
-        and @progress_of(Address { destination, id }) is :waiting(waiting)
-        and waiting.half == half
-    }
-  }
-
-  claim every id, _ in queue.entries {
-    if not replied.has(Address { destination, id })
-        and @progress_of(Address { destination, id }) is :waiting(waiting) {
-      result.get(waiting.half) is some(entries) and entries.has(id)
-    }
-  }
-
-  var groups = Map<NumberedHalf?, Map<Id, Entry<Request>>>()
-  for id, entry in queue.entries {
-    address = Address { destination, id }
-    if not replied.has(address) and @progress_of(address) is :waiting(waiting) {
-      groups.get_or_insert(waiting.half, Map()).put(id, entry)
-    }
-  }
-
-  groups
-}
-
-// What's left of a half fits these, and so is one call. If a saved run has been damaged, they keep
-// its calls within the plan's limits, and its halves shrinking.
-fn limits_within(half: NumberedHalf?, limits: Limits) -> Limits {
-  size = half?.size else return limits
-  Limits { ..limits, max_count: min(limits.max_count, size) }
-}
-
-// Records what a call has done to those of its requests that still have no reply.
-fn Run.settle(
-  self,
-  edit progress: Map<Address<Destination, Id>, Standing>,
-  call: Batch<Request, Destination, Id>,
-  failure: Failure?,
-  replied: Set<Address<Destination, Id>>,
-  planned: Set<Address<Destination, Id>>,
-) {
-  claim every address: Address<Destination, Id> {
-    if carries(call, address)
-        and not replied.has(address)
-        and @progress_of(address) is :waiting(_) {
-      progress.get(address) is some(after) and @leads_to(address, call.items.size, failure, after)
-    } else {
-      progress.get(address) == (old progress).get(address)
-    }
-  }
-
-  left = call.items
-    .map(item => Address { destination: call.destination, id: item.id })
-    .filter(address => not replied.has(address))
-
-  // A call holds only what was planned, so each has a position.
-  positions = left.map(address => planned.position(address) else planned.size)
-
-  for at, address in left {
-    invariant every other: Address<Destination, Id> {
-      if left[..at].has(other) and @progress_of(other) is :waiting(_) {
-        progress.get(other) is some(after) and @leads_to(other, call.items.size, failure, after)
-      } else {
-        progress.get(other) == (old progress).get(other)
-      }
-    }
-
-    if @progress_of(address) is :waiting(waiting) {
-      progress[address] = match failure {
-        none => waiting.after_attempt(@attempts, waiting.reason)
-        some(:unavailable(reason)) => waiting.after_attempt(@attempts, reason)
-        some(:rejected(reason)) if call.items.size == 1 => :rejected(reason)
-        some(:rejected(_)) => :waiting(Pending { ..waiting, half: half_holding(positions, at) })
-      }
-    }
-  }
-}
-
-// The requests are split in order, with any odd one in the first half.
-fn half_holding(positions: [Int], at: Size) -> NumberedHalf {
-  require at < positions.size
-
-  middle = positions.size - positions.size / 2
-  if at < middle {
-    NumberedHalf { number: positions[0], size: middle }
-  } else {
-    NumberedHalf { number: positions[middle], size: positions.size - middle }
-  }
-}
-
-fn Pending.after_attempt(self, attempts: Count, take reason: Text?) -> Standing {
-  if @attempts_used >= attempts - 1 { return :given_up(reason) }
-  :waiting(Pending { attempts_used: @attempts_used + 1, reason, half: @half })
-}
-
 fn Run.progress_of(self, address: Address<Destination, Id>) -> Standing {
   @progress.get(address) else :waiting(Pending { attempts_used: 0, reason: none, half: none })
 }
@@ -377,57 +236,4 @@ pub spec fn Run.is_waiting(self, address: Address<Destination, Id>) -> Bool {
 
 pub spec fn Run.has_reply(self, address: Address<Destination, Id>) -> Bool {
   @replies.any(reply => reply.is_for(address))
-}
-
-// Whether a call of this many requests, with this failure or none, leaves one of them at `after`.
-// Of a new half, it says only how large it may be.
-spec fn Run.leads_to(
-  self,
-  address: Address<Destination, Id>,
-  count: Int,
-  failure: Failure?,
-  after: Standing,
-) -> Bool {
-  :waiting(before) = @progress_of(address) else return false
-  if failure is some(:rejected(why)) {
-    if count == 1 { return after == :rejected(why) }
-    return after is :waiting(split)
-      and split.half is some(half)
-      and half.size <= (count + 1) / 2
-      and split == Pending { ..before, half }
-  }
-
-  reason = if failure is some(:unavailable(latest)) { some(latest) } else { before.reason }
-  if before.attempts_used + 1 >= @attempts { return after == :given_up(reason) }
-  after is :waiting(again)
-    and again.attempts_used == before.attempts_used + 1
-    and again.reason == reason
-    and again.half == before.half
-}
-
-// Whether a request's progress is borne out by how many attempts it has really had, and by whether
-// it has been rejected alone.
-internal spec fn Run.is_fair_to(
-  self,
-  address: Address<Destination, Id>,
-  attempts_made: Int,
-  was_rejected_alone: Bool,
-) -> Bool {
-  @has_reply(address) or match @progress_of(address) {
-    :waiting(waiting) => waiting.attempts_used <= attempts_made
-    :rejected(_) => was_rejected_alone
-    :given_up(_) => @attempts <= attempts_made
-  }
-}
-
-// Whether a call's requests are all in one half, which is at least as large, or else are in none.
-spec fn Run.keeps_halves_apart(self, call: Batch<Request, Destination, Id>) -> Bool {
-  every item in call.items {
-    @half_of(call.destination, item.id) == @half_of(call.destination, call.items[0].id)
-      and if @half_of(call.destination, item.id) is some(half) { call.items.size <= half.size }
-  }
-}
-
-spec fn Run.half_of(self, destination: Destination, id: Id) -> NumberedHalf? {
-  if @progress_of(Address { destination, id }) is :waiting(waiting) { waiting.half } else { none }
 }
