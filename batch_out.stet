@@ -7,7 +7,7 @@ pub module
 // package comes with a library.
 must not panic
 
-part by_position, failures, forming, queue, reassembly, running, saving, settling
+part by_position, failures, forming, queue, reassembly, running, saving, settling, standing
 part proofs/finishing, proofs/lemmas
 
 import bytes { Bytes }

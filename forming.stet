@@ -14,7 +14,7 @@ fn Run.calls_to(
       address.destination == destination
         and queue.is_due(address.id)
         and not replied.has(address)
-        and @progress_of(address) is :waiting(_)
+        and @standing_of(address) is :waiting(_)
     )
   }
 
@@ -28,8 +28,8 @@ fn Run.calls_to(
         address.destination == destination
           and queue.is_due(address.id)
           and not replied.has(address)
-          and @progress_of(address) is :waiting(waiting)
-          and not _rest.has(waiting.half)
+          and @standing_of(address) is :waiting(pending)
+          and not _rest.has(pending.half)
       )
     }
 
@@ -51,23 +51,23 @@ fn Run.waiting_by_half(
     every id, entry in entries {
       identical(queue.entries.get(id), some(entry))
         and not replied.has(Address { destination, id })
-        and @progress_of(Address { destination, id }) is :waiting(waiting)
-        and waiting.half == half
+        and @standing_of(Address { destination, id }) is :waiting(pending)
+        and pending.half == half
     }
   }
 
   claim every id, _ in queue.entries {
     if not replied.has(Address { destination, id })
-        and @progress_of(Address { destination, id }) is :waiting(waiting) {
-      result.get(waiting.half) is some(entries) and entries.has(id)
+        and @standing_of(Address { destination, id }) is :waiting(pending) {
+      result.get(pending.half) is some(entries) and entries.has(id)
     }
   }
 
   var groups = Map<NumberedHalf?, Map<Id, Entry<Request>>>()
   for id, entry in queue.entries {
     address = Address { destination, id }
-    if not replied.has(address) and @progress_of(address) is :waiting(waiting) {
-      groups.get_or_insert(waiting.half, Map()).put(id, entry)
+    if not replied.has(address) and @standing_of(address) is :waiting(pending) {
+      groups.get_or_insert(pending.half, Map()).put(id, entry)
     }
   }
 
@@ -92,5 +92,5 @@ spec fn Run.keeps_halves_apart(self, call: Batch<Request, Destination, Id>) -> B
 }
 
 spec fn Run.half_of(self, destination: Destination, id: Id) -> NumberedHalf? {
-  if @progress_of(Address { destination, id }) is :waiting(waiting) { waiting.half } else { none }
+  if @standing_of(Address { destination, id }) is :waiting(pending) { pending.half } else { none }
 }

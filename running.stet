@@ -10,32 +10,12 @@ pub type Run<Request: Owned + Copy, Destination: Owned + Copy + Key, Id: Owned +
   pub readonly attempts: Count,
   // The replies of all rounds, in the order given.
   pub readonly replies: QuotedList<Reply<Destination, Id, Value>>,
-  // For the requests that have been sent, and have no reply.
+  // For the requests that have been sent, and have no reply. It's saved under this name.
   progress: Standings<Destination, Id>,
   quoted_types: QuotedTypes<Reply<Destination, Id, Value>> = none,
 } where quoted_types is none
 
 Run is Equal
-
-// The `where` makes this a type of its own, so that saving.stet can say how it's saved.
-type Standings<Destination: Owned + Copy + Key, Id: Owned + Copy + Key> =
-    Map<Address<Destination, Id>, Standing> where true
-
-// Each request has one of these. It isn't generic, so it can't hold a copy of a neighbor's id.
-type Standing = waiting(Pending) | rejected(Text) | given_up(Text?)
-
-data Pending {
-  attempts_used: Amount,
-  // From the latest of its calls that was unavailable.
-  reason: Text?,
-  // Where it went when the latest of its rejected calls was split.
-  half: NumberedHalf?,
-}
-
-// One half of a rejected call, as it was when it was split off. Its number tells it from the other
-// halves. That's where its first request stands among the plan's distinct ones, or is negative if
-// an earlier version saved the half.
-data NumberedHalf { number: Int, size: Count }
 
 // What has become of one request in a run. It's unanswered only while it's still to be sent. One
 // that's given up has the reason from its latest unavailable call, if it had any.
@@ -122,11 +102,11 @@ pub fn Run.next(
                 address,
                 call.items.size,
                 failure_for(failed_calls, key_of(call)),
-                result.progress_of(address),
+                result.standing_of(address),
               )
           }
         } else {
-          result.progress_of(address) == @progress_of(address)
+          result.standing_of(address) == @standing_of(address)
         }
     }
   }
@@ -135,16 +115,16 @@ pub fn Run.next(
   failures = failures_by_call(calls, failed_calls)
 
   // The next run gets copies, since the caller may keep this one.
-  var all_replies = copy @replies, progress = copy @progress
+  var all_replies = copy @replies, standings = copy @progress
   all_replies.extend(replies)
   replied = addresses_of(all_replies)
-  progress.retain((address, _) => not replied.has(address))
+  standings.retain((address, _) => not replied.has(address))
   planned = Set.of(@plan.addresses)
   for at, call in calls {
     invariant every address: Address<Destination, Id> {
       replied.has(address)
         or if times_sent(calls[..at], address) > 0 {
-          progress.get(address) is some(after) and any done in calls {
+          standings.get(address) is some(after) and any done in calls {
             carries(done, address)
               and @leads_to(
                 address,
@@ -154,7 +134,7 @@ pub fn Run.next(
               )
           }
         } else {
-          progress.get(address) == @progress.get(address)
+          standings.get(address) == @progress.get(address)
         }
     }
 
@@ -167,10 +147,10 @@ pub fn Run.next(
       if carries(call, address) { times_sent(calls, address) > 0 }
     }
 
-    @settle(edit progress, call, failures.get(key_of(call)), replied, planned)
+    @settle(edit standings, call, failures.get(key_of(call)), replied, planned)
   }
 
-  Run { plan: copy @plan, attempts: @attempts, replies: all_replies, progress }
+  Run { plan: copy @plan, attempts: @attempts, replies: all_replies, progress: standings }
 }
 
 // What the plan makes of all the replies so far, and why any request has ended without one.
@@ -190,8 +170,8 @@ pub fn Run.report<Request, Destination, Id, Value: Equal>(
 
   claim every at, address in @plan.addresses {
     match result.outcomes[at] {
-      :rejected(reason) => not @has_reply(address) and @progress_of(address) == :rejected(reason)
-      :given_up(reason) => not @has_reply(address) and @progress_of(address) == :given_up(reason)
+      :rejected(reason) => not @has_reply(address) and @standing_of(address) == :rejected(reason)
+      :given_up(reason) => not @has_reply(address) and @standing_of(address) == :given_up(reason)
       else => true
     }
   }
@@ -215,7 +195,7 @@ fn Run.outcome_of(
     :answered(value) => :answered(value)
     :conflict => :conflict
     :too_large => :too_large
-    :unanswered => match @progress_of(address) {
+    :unanswered => match @standing_of(address) {
       :waiting(_) => :unanswered
       :rejected(reason) => :rejected(reason)
       :given_up(reason) => :given_up(reason)
@@ -223,15 +203,11 @@ fn Run.outcome_of(
   }
 }
 
-fn Run.progress_of(self, address: Address<Destination, Id>) -> Standing {
-  @progress.get(address) else :waiting(Pending { attempts_used: 0, reason: none, half: none })
-}
-
 // The claims above are written in terms of these definitions, which are never compiled.
 
 // Whether this is one of the plan's requests, and isn't too large, has no reply and hasn't ended.
 pub spec fn Run.is_waiting(self, address: Address<Destination, Id>) -> Bool {
-  @plan.is_due(address) and not @has_reply(address) and @progress_of(address) is :waiting(_)
+  @plan.is_due(address) and not @has_reply(address) and @standing_of(address) is :waiting(_)
 }
 
 pub spec fn Run.has_reply(self, address: Address<Destination, Id>) -> Bool {

@@ -46,50 +46,8 @@ pub SavedPlan<Request: Bytes<For>, Destination: Bytes<For>, Id: Bytes<For>> is B
 pub Run<Request: Json, Destination: Json, Id: Json, Value: Json> is Json
 pub Run<Request: Bytes<For>, Destination: Bytes<For>, Id: Bytes<For>, Value: Bytes<For>> is Bytes
 
-// How a Standing is saved. Users' saved/ folders know these three types by name. Only earlier
-// versions wrote `waiting`, which has a half's first id in each of that half's requests.
-type Progress<Id: Owned> =
-  | pending(Pending)
-  | waiting(Waiting<Id>)
-  | rejected(Text)
-  | given_up(Text?)
-
 data Waiting<Id: Owned> { attempts_used: Amount, reason: Text?, half: Half<Id>? }
 data Half<Id: Owned> { first: Id, size: Count }
-
-Standings<Destination, Id> is StandIn {
-  fn stand_in(self) -> QuotedMap<Map<Address<Destination, Id>, Progress<Id>>> {
-    var saved = Map<Address<Destination, Id>, Progress<Id>>()
-    for address, standing in self {
-      saved[address] = match standing {
-        :waiting(pending) => :pending(pending)
-        :rejected(reason) => :rejected(reason)
-        :given_up(reason) => :given_up(reason)
-      }
-    }
-
-    QuotedMap(saved)
-  }
-
-  fn from_stand_in(take saved: QuotedMap<Map<Address<Destination, Id>, Progress<Id>>>) -> Self? {
-    var standings = Map<Address<Destination, Id>, Standing>()
-    var halves = Map<Half<Id>, NumberedHalf>()
-    for address, progress in saved.value {
-      standings[address] = match progress {
-        :pending(pending) => :waiting(pending)
-        :waiting(Waiting { attempts_used, reason, half }) => :waiting(Pending {
-          attempts_used,
-          reason,
-          half: half.map(earlier => numbered(earlier, edit halves)),
-        })
-        :rejected(reason) => :rejected(reason)
-        :given_up(reason) => :given_up(reason)
-      }
-    }
-
-    standings
-  }
-}
 
 // The number is negative, so that no half which is split off later has the same one.
 fn numbered<Id: Owned + Copy + Key>(

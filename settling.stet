@@ -4,7 +4,7 @@ part of batch_out
 // Records what a call has done to those of its requests that still have no reply.
 fn Run.settle(
   self,
-  edit progress: Map<Address<Destination, Id>, Standing>,
+  edit standings: Map<Address<Destination, Id>, Standing>,
   call: Batch<Request, Destination, Id>,
   failure: Failure?,
   replied: Set<Address<Destination, Id>>,
@@ -13,10 +13,10 @@ fn Run.settle(
   claim every address: Address<Destination, Id> {
     if carries(call, address)
         and not replied.has(address)
-        and @progress_of(address) is :waiting(_) {
-      progress.get(address) is some(after) and @leads_to(address, call.items.size, failure, after)
+        and @standing_of(address) is :waiting(_) {
+      standings.get(address) is some(after) and @leads_to(address, call.items.size, failure, after)
     } else {
-      progress.get(address) == (old progress).get(address)
+      standings.get(address) == (old standings).get(address)
     }
   }
 
@@ -29,19 +29,19 @@ fn Run.settle(
 
   for at, address in left {
     invariant every other: Address<Destination, Id> {
-      if left[..at].has(other) and @progress_of(other) is :waiting(_) {
-        progress.get(other) is some(after) and @leads_to(other, call.items.size, failure, after)
+      if left[..at].has(other) and @standing_of(other) is :waiting(_) {
+        standings.get(other) is some(after) and @leads_to(other, call.items.size, failure, after)
       } else {
-        progress.get(other) == (old progress).get(other)
+        standings.get(other) == (old standings).get(other)
       }
     }
 
-    if @progress_of(address) is :waiting(waiting) {
-      progress[address] = match failure {
-        none => waiting.after_attempt(@attempts, waiting.reason)
-        some(:unavailable(reason)) => waiting.after_attempt(@attempts, reason)
+    if @standing_of(address) is :waiting(pending) {
+      standings[address] = match failure {
+        none => pending.after_attempt(@attempts, pending.reason)
+        some(:unavailable(reason)) => pending.after_attempt(@attempts, reason)
         some(:rejected(reason)) if call.items.size == 1 => :rejected(reason)
-        some(:rejected(_)) => :waiting(Pending { ..waiting, half: half_holding(positions, at) })
+        some(:rejected(_)) => :waiting(Pending { ..pending, half: half_holding(positions, at) })
       }
     }
   }
@@ -75,7 +75,7 @@ spec fn Run.leads_to(
   failure: Failure?,
   after: Standing,
 ) -> Bool {
-  :waiting(before) = @progress_of(address) else return false
+  :waiting(before) = @standing_of(address) else return false
   if failure is some(:rejected(why)) {
     if count == 1 { return after == :rejected(why) }
     return after is :waiting(split)
@@ -92,7 +92,7 @@ spec fn Run.leads_to(
     and again.half == before.half
 }
 
-// Whether a request's progress is borne out by how many attempts it has really had, and by whether
+// Whether a request's standing is borne out by how many attempts it has really had, and by whether
 // it has been rejected alone.
 internal spec fn Run.is_fair_to(
   self,
@@ -100,8 +100,8 @@ internal spec fn Run.is_fair_to(
   attempts_made: Int,
   was_rejected_alone: Bool,
 ) -> Bool {
-  @has_reply(address) or match @progress_of(address) {
-    :waiting(waiting) => waiting.attempts_used <= attempts_made
+  @has_reply(address) or match @standing_of(address) {
+    :waiting(pending) => pending.attempts_used <= attempts_made
     :rejected(_) => was_rejected_alone
     :given_up(_) => @attempts <= attempts_made
   }

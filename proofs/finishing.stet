@@ -4,9 +4,9 @@ part of batch_out
 // The most rounds that can still send a request, if the plan has this many distinct ones.
 internal spec fn Run.rounds_left(self, address: Address<Destination, Id>, distinct: Int) -> Int {
   if not @is_waiting(address) { return 0 }
-  :waiting(waiting) = @progress_of(address) else return 0
-  largest_call = if waiting.half is some(half) { Int(half.size) } else { distinct }
-  max(@attempts - waiting.attempts_used, 1) + log2_up(largest_call)
+  :waiting(pending) = @standing_of(address) else return 0
+  largest_call = if pending.half is some(half) { Int(half.size) } else { distinct }
+  max(@attempts - pending.attempts_used, 1) + log2_up(largest_call)
 }
 
 // log2(n), rounded up.
@@ -49,7 +49,7 @@ internal proof fn each_round_brings_the_end_nearer<Request: Owned + Copy, Destin
             address,
             call.items.size,
             failure_for(failed_calls, key_of(call)),
-            next.progress_of(address),
+            next.standing_of(address),
           ) {
         next.rounds_left(address, distinct.size) < run.rounds_left(address, distinct.size)
       }
