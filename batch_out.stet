@@ -8,7 +8,7 @@ pub module
 must not panic
 
 part by_position, failures, forming, queue, reassembly, running, saving, settling, standing
-part proofs/finishing, proofs/lemmas
+part old_forms/halves, proofs/finishing, proofs/lemmas
 
 import bytes { Bytes }
 import json { Json }

@@ -1,8 +1,11 @@
 // Keeps a store from changing the caller's values. A store may sort the members of a JSON object or
 // round a number, but it leaves a string alone. So these types write their JSON inside a string.
-// They also read the plain JSON that earlier versions wrote, and their bytes are as usual.
+// Their bytes are as usual.
 //
-// Users' saved/ folders know the types here by name.
+// saving.stet lists the older forms that they also read, and says why an edit to the code here
+// would cost users a `stet accept`.
+
+part old_forms/parts
 
 import format { Coded, Features, Levels, Reader }
 import json { Json }
@@ -52,13 +55,12 @@ fn put_quoted<T: Json>(value: T, edit out: json.Out, depth: Levels) {
   if inside.fits() { out.put_text(inside.taken()) } else { out.too_far() }
 }
 
+// Whether the next value is a string, which is left unread. To look ahead, this borrows the call
+// that picks an untagged variant's case by the kind of the next value. It offers case 1 for a
+// string, and case 0 for every other kind. `usual` is only what an error would suggest.
 fn is_at_string<I: Reader of json.In>(edit input: I) -> Bool? {
   cases = format.Kind.all.map(kind => some(Int(kind is :string)))
   (try input.case_by_kind(cases, usual: [:string])) == 1
-}
-
-fn get_plain<T: Json, I: Reader of json.In>(edit input: I, depth: Levels) -> T? {
-  T.get_from(edit input, depth)
 }
 
 fn get_quoted<T: Owned, I: Reader of json.In>(edit input: I, value_in: fn(Str) -> T?) -> T? {
@@ -66,9 +68,12 @@ fn get_quoted<T: Owned, I: Reader of json.In>(edit input: I, value_in: fn(Str) -
   input.read_or_unfit(value_in(text), "is damaged, or was saved with other types")
 }
 
+// These two read the text of a part's string. They, `WholeList` and `Whole` are `pub` only so that
+// `SavedPlan.parts_read_back` can state a proof about the real readers. Users can't import them.
 pub fn list_in<T: Json + Owned>(text: Str) -> List<T>? { (try decoded<WholeList<T>>(text)).value }
 
-// No text has both forms, unless it's empty, since the maps' values are never written as lists.
+// No text is both a Map's JSON and its keys and values in turn, unless it's empty, since the maps'
+// values are never written as lists.
 pub fn map_in<M: Json + Owned + WasInTurn>(text: Str) -> M? {
   if decoded<Whole<M>>(text) is some(whole) { whole.value } else { M.read_in_turn(text) }
 }
@@ -97,39 +102,13 @@ const has_versions<T: Json>: Bool = format.layout<T, json.Format>.types.any(
   declared => declared.laid is :record(record) and record.version > 1
 )
 
+// A List, as the whole text of a string.
 pub type WholeList<T: Owned> = distinct List<T>
 
 pub WholeList<T: Json> is Json { is_saved = has_versions<List<T>> }
 
+// A Map, as the whole text of a string. The name `WholeMap` was already taken by the old form, and
+// renaming either would cost users a `stet accept`.
 pub type Whole<M: Owned> = distinct M
 
 pub Whole<M: Json> is Json { is_saved = has_versions<M> }
-
-// An earlier version wrote a Map's string as one list, of its keys and values in turn.
-trait WasInTurn { read_in_turn(text: Str) -> Self? uses nothing }
-
-pub Map<K: Json + Owned, V: Json + Owned> is WasInTurn {
-  fn read_in_turn(text: Str) -> Self? { (try decoded<WholeMap<K, V>>(text)).value }
-}
-
-type WholeMap<K: Owned + Key, V: Owned> = distinct Map<K, V>
-
-WholeMap<K: Json, V: Json> is Json {
-  is_saved = has_versions<Map<K, V>>
-
-  // A line has to have a writer, but this type is only read.
-  fn put_to(self, edit out: json.Out, _: Levels) { out.too_far() }
-
-  fn get_from<I: Reader of json.In>(edit input: I, depth: Levels) -> Self? {
-    var map = Map<K, V>()
-    _ = try input.begin_list()
-    for _ in 0..=input.most() {
-      if not try input.more_items(2 * map.size) { return WholeMap(map) }
-      key = try K.get_from(edit input, depth)
-      if map.has(key) or not try input.more_items(2 * map.size + 1) { break }
-      _ = map.put(key, try V.get_from(edit input, depth))
-    }
-
-    none
-  }
-}

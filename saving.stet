@@ -1,5 +1,25 @@
 // Lets a plan or a run be written as JSON or bytes, if the caller's types can be, so that another
 // process can take the replies.
+//
+// In JSON, a plan's parts are `addresses` and `queues`, and a run adds `replies` and `progress`.
+// They've had three forms. All three are read, and only the first is written:
+//
+// - Quoted, as in `"queues":"{\"shop\":...}"`. Each part is a string that holds its JSON.
+//   quoting.stet writes and reads this.
+// - In turn, as in `"queues":"[\"shop\",...]"`. The parts are strings too, but a Map is one list,
+//   of its keys and values in turn. old_forms/parts.stet reads this.
+// - Plain, as in `"queues":{"shop":...}`. The parts are ordinary JSON, which a store can change.
+//   old_forms/parts.stet reads this too.
+//
+// Bytes are never quoted. In bytes or in plain JSON, an old run may also know each half by its
+// first id, which old_forms/halves.stet reads. An old plan may have the largest Int for a limit
+// that was left out, which needs no code of its own.
+//
+// A user's saved/ folder holds a copy of each type that's saved, and of all the code that writes or
+// reads it. Any edit to those, even to a local's name or a `pub`, costs that user a `stet accept`.
+// That's why some names here, in standing.stet, in quoting.stet and in old_forms/ are poorer than
+// they could be. It's free to edit a comment, or to move code to another part of the same module.
+// test/no_new_accept.sh tells which an edit was.
 part of batch_out
 
 // A plan's fields before they've been checked against each other.
@@ -46,16 +66,7 @@ pub SavedPlan<Request: Bytes<For>, Destination: Bytes<For>, Id: Bytes<For>> is B
 pub Run<Request: Json, Destination: Json, Id: Json, Value: Json> is Json
 pub Run<Request: Bytes<For>, Destination: Bytes<For>, Id: Bytes<For>, Value: Bytes<For>> is Bytes
 
-data Waiting<Id: Owned> { attempts_used: Amount, reason: Text?, half: Half<Id>? }
-data Half<Id: Owned> { first: Id, size: Count }
-
-// The number is negative, so that no half which is split off later has the same one.
-fn numbered<Id: Owned + Copy + Key>(
-  half: Half<Id>,
-  edit seen: Map<Half<Id>, NumberedHalf>,
-) -> NumberedHalf {
-  seen.get_or_insert(half, NumberedHalf { number: -1 - seen.size, size: half.size })
-}
+// The claims above and in proved.stet use these definitions, which are never compiled.
 
 // Whether the queues hold every request, and nothing else.
 spec fn SavedPlan.is_sound(self) -> Bool {

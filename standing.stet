@@ -8,8 +8,8 @@
 //   was given up     :given_up            :given_up
 //
 // One set of names would be clearer, but renaming any of these types or cases would cost users a
-// `stet accept`. So only the conversion at the end of this file uses a Progress, and anywhere else
-// `:waiting` holds a Pending.
+// `stet accept` (see saving.stet). So only the conversion at the end of this file uses a Progress,
+// and anywhere else `:waiting` holds a Pending.
 part of batch_out
 
 // The `where` makes this a type of its own, so that it can have a stand-in.
@@ -39,7 +39,7 @@ fn Run.standing_of(self, address: Address<Destination, Id>) -> Standing {
 // How a Standing is saved.
 type Progress<Id: Owned> =
   | pending(Pending)
-  // This is only read, from old data.
+  // This is only read, from old data. old_forms/halves.stet has its type.
   | waiting(Waiting<Id>)
   | rejected(Text)
   | given_up(Text?)
