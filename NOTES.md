@@ -30,7 +30,7 @@ Of comparing and saving:
 
 14. Equal plans, or equal runs, make the same calls in the same order, and give the same report for the same replies. One that's read back equals the original, even if a store has sorted its JSON's members and rounded every number to a 64-bit float. That holds for requests, ids, destinations and values of any type, such as JSON trees and decimals. For a store that rounds, a run's `attempts` has to be under 2^53.
 15. A damaged run is refused, or else still makes only calls that its plan allows.
-16. Plans and runs that any earlier version saved, as JSON or bytes, still open, and go on to the same calls and outcomes, even if a store has sorted them. Nobody has to give up old data to upgrade. Only old plain JSON needs its whole numbers to be under 2^53 to survive a store that rounds.
+16. Plans and runs that any earlier version saved, as JSON or bytes, still open, and go on to the same calls and outcomes. Nobody has to give up old data to upgrade. Old plain JSON survives a store that sorts and rounds too, unless it holds a tree, a Decimal or a whole number of 2^53 or more.
 17. Read as saved data, or strictly, a plan or run never opens with one of my fields silently dropped, unless my type lists it as removed. Stet's check names a change to my types that would lose a field, and `:same` alone doesn't get it accepted.
 18. A record with versions builds and is upgraded wherever it stands: in a request, an id, a destination or a value, even if it's nowhere else.
 
@@ -41,7 +41,6 @@ Of the whole package:
 
 ## Other rules
 - A reply that's unexpected is listed each time that it comes, and is never a conflict.
-- Of replies that are equal but not identical, such as 0.0 and -0.0, the first one given is the answer.
 - Sizes can't be negative, and `max_count` is at least 1. The types rule anything else out.
 - A limit that's left out is the largest Int, so a batch's size always fits in one.
 - Once a request has a reply, a run forgets its attempts and reasons, so they no longer tell two runs apart.

@@ -10,13 +10,16 @@ as_user() { sed 's|^import batch_out|import local/batch_out|' "$package/$1"; }
 enter_project_with_package
 
 mkdir readme demo tests tests/helpers
-awk '/^```/ { file = ($0 == "```stet") ? "readme/example" (++count) ".stet" : ""; next }
+
+# Each of README.md's examples has to print the block of text that follows it.
+awk '$0 == "```stet" { file = "readme/example" (++count) ".stet"; next }
+  $0 == "```text" { file = "readme/example" count ".shown"; next }
+  /^```/ { file = "" }
   file { print > file }' "$package/README.md"
-stet run readme/example1.stet > printed
-expect_lines printed 'tea costs 250' 'jam was given up: no reply' '??? was rejected: bad item' \
-  'tea costs 250'
-stet run readme/example2.stet > printed
-expect_lines printed 'thé' 'no answer' 'thé'
+for example in readme/example1 readme/example2; do
+  stet run $example.stet > printed
+  diff $example.shown printed
+done
 
 for file in $(cd "$package" && echo demo/* tests/*.tests tests/helpers/*); do
   as_user "$file" > "$file"
